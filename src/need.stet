@@ -1,0 +1,49 @@
+// Finds how many agents a half hour needs.
+import ./queue { Traffic }
+
+// No number of agents can answer every call in time, so 100 isn't a target.
+type Hundredths = Decimal(2)
+pub type Percent = Hundredths where 0 < it < 100, "must be above 0 and below 100"
+
+// The share of all calls to answer within some time.
+pub data Target { percent: Percent, within_seconds: queue.Wait }
+
+// Rounds a share down to a percentage. The target is tested on this, and the report prints it, so
+// a half hour never looks as if it met a target that it missed.
+pub fn percent_reached(share: F64) -> Hundredths {
+  Hundredths.units((share * 10_000.0).floor().to_int() else panic("a share is from 0 to 1"))
+}
+
+pub fn meets_target(traffic: Traffic, target: Target, agents: Size) -> Bool {
+  traffic.calls == 0.0
+    or percent_reached(queue.answered_in_time(traffic, agents, target.within_seconds))
+      >= target.percent
+}
+
+// Returns the fewest agents that meet the target. Another agent never makes the service worse, so
+// it's enough that one fewer misses it.
+pub fn agents_needed(traffic: Traffic, target: Target) -> Size {
+  claim meets_target(traffic, target, result) returned true
+  claim result == 0 or meets_target(traffic, target, result - 1) returned false
+
+  if meets_target(traffic, target, 0) { return 0 }
+
+  var too_few: Size = 0
+  var enough: Size = 1 + (traffic.load().to_int(0, 1 << 32) else panic("the load has a range"))
+  while not meets_target(traffic, target, enough) {
+    invariant too_few < enough and meets_target(traffic, target, too_few) returned false
+
+    too_few = enough
+    enough *= 2
+  }
+
+  while too_few + 1 < enough {
+    invariant too_few < enough and meets_target(traffic, target, too_few) returned false
+    invariant meets_target(traffic, target, enough) returned true
+
+    middle = (too_few + enough) / 2
+    if meets_target(traffic, target, middle) { enough = middle } else { too_few = middle }
+  }
+
+  enough
+}
