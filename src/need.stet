@@ -2,7 +2,7 @@
 import ./queue { Traffic }
 
 // No number of agents can answer every call in time, so 100 isn't a target.
-type Hundredths = Decimal(2)
+pub type Hundredths = Decimal(2)
 pub type Percent = Hundredths where 0 < it < 100, "must be above 0 and below 100"
 
 // The share of all calls to answer within some time.

@@ -1,0 +1,58 @@
+// Times as the line's own clock shows them. There are no time zones, and every day has 24 hours.
+// A moment is an Int, which counts minutes from the start of 1970.
+import time { Date }
+
+pub const half_hour = 30
+pub const day = 24 * 60
+
+// A time of day or a length of time, such as 8:30, which is a whole number of half hours.
+pub data Hours { minutes: Int } where 0 <= minutes <= day and minutes % half_hour == 0
+
+pub Hours is Shown {
+  fn text(self) -> Text { hours_and_minutes(@minutes) }
+}
+
+pub Hours is FromText {
+  misfit = "must be on the hour or the half hour, such as 8:00 or 17:30"
+
+  fn read(text: Str) -> Hours? {
+    (hour_digits, some(minute_digits)) = text.cut(':') else return none
+    if hour_digits.size > 2 or (minute_digits != "00" and minute_digits != "30") { return none }
+    hours = try u8.of(try hour_digits.parse_digits(10))
+    minutes = Int(hours) * 60 + if minute_digits == "30" { 30 } else { 0 }
+    if minutes > day { none } else { Hours { minutes } }
+  }
+}
+
+// Every half hour from one time to another, including both: 8:00-11:30, or just 8:00.
+pub data Window { first: Hours, last: Hours } where first.minutes <= last.minutes
+
+pub Window is Shown {
+  fn text(self) -> Text { "{@first}-{@last}" }
+}
+
+pub Window is FromText {
+  misfit =
+    "must be a time or a rising range, on the hour or the half hour, such as 8:00 or 8:00-11:30"
+
+  fn read(text: Str) -> Window? {
+    (before, after) = text.cut('-')
+    first = try Hours.read(before)
+    last = try Hours.read(after else before)
+    if first.minutes > last.minutes { none } else { Window { first, last } }
+  }
+}
+
+pub fn Window.has(self, minutes: Int) -> Bool {
+  @first.minutes <= minutes <= @last.minutes and minutes % half_hour == 0
+}
+
+pub fn midnight(date: Date) -> Int { date.day_number() * day }
+
+pub fn date_of(moment: Int) -> Date { Date.from_day_number(moment.floor_div(day)) }
+
+pub fn time_of(moment: Int) -> Text { hours_and_minutes(moment.floor_mod(day)) }
+
+fn hours_and_minutes(minutes: Int) -> Text {
+  "{(minutes / 60).zero_pad(2)}:{(minutes % 60).zero_pad(2)}"
+}

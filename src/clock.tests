@@ -1,0 +1,22 @@
+test "every half hour of the day reads back" {
+  hours = Hours { minutes: each(0..=48) * 30 }
+  expect Hours.read("{hours}") == hours
+}
+
+test "other times are refused" {
+  expect Hours.read(each("", "8", ":30", "8:15", "8:0", "24:30", "-1:00", "+8:00", "008:00"))
+    is none
+}
+
+test "a window includes both its ends, and only half hours" {
+  window = Window.read("8:00-09:00") else panic("that's a window")
+  expect List.filled_by(day, minutes => minutes).filter(minutes => window.has(minutes))
+    == [480, 510, 540]
+  expect Window.read("8:00") == Window.read("8:00-8:00")
+  expect Window.read(each("9:00-8:00", "8:00-", "-8:00", "8:00-9:00-10:00")) is none
+}
+
+test "a moment has its date and time, before 1970 too" {
+  date = Date.read(each("0000-01-01", "1969-12-31", "2027-01-11")) else panic("that's a date")
+  expect date_of(midnight(date) + 1425) == date and time_of(midnight(date) + 1425) == "23:45"
+}
