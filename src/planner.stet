@@ -1,0 +1,70 @@
+// Fits shifts around the need. Nothing here is trusted: roster.stet counts the cover, and checks
+// that the shifts are permitted.
+import time { Date }
+import ./clock { half_hour }
+import ./day_plan { DayPlan, Demand }
+import ./patterns { Pattern, horizon }
+import ./policy { Shift }
+import ./roster { Duty }
+
+// The roster so far. `demand` has each half hour by its start.
+type Draft { demand: Map<Int, Demand>, agents: Map<Date, Map<Pattern, Int>> }
+
+// Returns duties in order of their starts. `needs` has the agents for each half hour, by its start.
+pub fn propose(needs: Map<Int, Size>, shifts: [Shift]) -> List<Duty> {
+  var draft = Draft { demand: Map(), agents: Map() }
+  for start, need in needs { draft.demand[start] = Demand { need, lack: need } }
+  dates = start_dates(needs)
+
+  // A change to one day's night shifts can make another day's worth changing.
+  var is_changed = true
+  while is_changed {
+    is_changed = false
+    for date in dates {
+      var day = draft.day(date)
+      if day.improve(shifts) { is_changed = true }
+      draft.keep(day)
+    }
+  }
+
+  draft.duties(shifts)
+}
+
+// A shift can cover a half hour from its own day or from the day before.
+fn start_dates(needs: Map<Int, Size>) -> List<Date> {
+  var dates = Set<Date>()
+  for start, _ in needs {
+    date = clock.date_of(start)
+    dates.add(date)
+    if date.plus_days(-1) is some(day_before) { dates.add(day_before) }
+  }
+
+  dates.keys().sorted()
+}
+
+fn Draft.day(self, date: Date) -> DayPlan {
+  closed = Demand { need: 0, lack: 0 }
+  DayPlan {
+    date,
+    agents: @agents.get(date) else Map(),
+    demand: List.filled_by(horizon, slot => @demand.get(slot_start(date, slot)) else closed),
+  }
+}
+
+fn Draft.keep(edit self, day: DayPlan) {
+  @agents[day.date] = day.agents
+  for slot, demand in day.demand { @demand[slot_start(day.date, slot)] = demand }
+}
+
+fn slot_start(date: Date, slot: Int) -> Int { clock.midnight(date) + slot * half_hour }
+
+fn Draft.duties(self, shifts: [Shift]) -> List<Duty> {
+  var duties = List<Duty>()
+  for date, agents in @agents {
+    for pattern in agents.keys().sorted_by(each => (each.start, each.shift, each.breaks[..])) {
+      duties.push(pattern.duty(shifts, clock.midnight(date), agents[pattern]))
+    }
+  }
+
+  duties
+}

@@ -1,0 +1,113 @@
+import ./clock { Hours, Window }
+import ./policy { Break }
+import ./samples { monday, policy_with }
+
+fn needs_from(first: Int, agents: [Size]) -> Map<Int, Size> {
+  var needs = Map<Int, Size>()
+  for i, need in agents { needs[first + 30 * i] = need }
+  needs
+}
+
+fn covers(needs: Map<Int, Size>, duties: [Duty]) -> List<Int> {
+  needs.map((start, _) => Int(roster.cover(duties, start)))
+}
+
+fn missing(needs: Map<Int, Size>, duties: [Duty]) -> Int {
+  needs.map((start, need) => max(need - roster.cover(duties, start), 0)).sum()
+}
+
+test "breaks are staggered, so that somebody is always on the phones" {
+  shift = `
+    {"name": "A", "length": "2:00", "starts": ["8:00"],
+     "breaks": [{"minutes": 30, "after": "0:30-1:00"}]}
+    `
+  needs = needs_from(monday("8:00"), [1, 1, 1, 1])
+  expect covers(needs, propose(needs, policy_with(shift).shifts)) == [2, 1, 1, 2]
+}
+
+test "a night shift from the day before covers the first morning" {
+  shifts = policy_with(`{"name": "Night", "length": "8:00", "starts": ["22:00"]}`).shifts
+  [duty] = propose(needs_from(monday("0:00"), [2, 3]), shifts) else panic("one duty is enough")
+  expect duty.hours.start == monday("0:00") - 120 and duty.agents == 3
+}
+
+test "a shortage is spread out, and doesn't fall on one half hour" {
+  shift = `{"name": "A", "length": "0:30", "starts": ["8:00-9:00"], "max_per_day": 20}`
+  needs = needs_from(monday("8:00"), [10, 20, 10])
+  expect covers(needs, propose(needs, policy_with(shift).shifts)) == [5, 10, 5]
+}
+
+test "the first and last days of the calendar can be planned" {
+  shifts = policy_with(`{"name": "A", "length": "24:00", "starts": ["23:30"]}`).shifts
+  date = Date.read(each("0000-01-01", "9999-12-31")) else panic("that's a date")
+  needs = needs_from(clock.midnight(date) + 1410, [4])
+  expect covers(needs, propose(needs, shifts)) == [4]
+}
+
+// Generated lines are open from 22:00 on Monday to 02:00, so their shifts cross midnight.
+type Few = Int where 0 <= it <= 3
+
+data Sketch {
+  first: Few,
+  later: Few,
+  extra_slots: Few,
+  limit: Few?,
+  has_break: Bool,
+  is_monday_only: Bool,
+}
+
+fn window(first_slot: Int, last_slot: Int) -> Window {
+  Window { first: Hours { minutes: 30 * first_slot }, last: Hours { minutes: 30 * last_slot } }
+}
+
+fn Sketch.shift(self, name: Text) -> Shift {
+  Shift {
+    name,
+    length: Hours { minutes: 30 * (3 + @extra_slots) },
+    starts: [window(44 + @first, min(44 + @first + @later, 47)), window(0, @later)],
+    days: if @is_monday_only { [:mon] } else { [:mon, :tue] },
+    max_per_day: @limit.map(limit => Size(limit)),
+    breaks: if @has_break {
+      [Break { minutes: 20, after: window(1, 1 + @extra_slots) }]
+    } else {
+      []
+    },
+  }
+}
+
+// Lists one agent on each start and break around that midnight, whether it's permitted or not.
+fn conceivable_duties(shifts: [Shift]) -> List<Duty> {
+  var duties = List<Duty>()
+  for shift, rule in shifts {
+    for start in 44..52 {
+      for offset in 1..=(if rule.breaks.is_empty() { 1 } else { 4 }) {
+        pattern = Pattern { shift, start, breaks: rule.breaks.map(_ => start + offset) }
+        duties.push(pattern.duty(shifts, monday("0:00"), 1))
+      }
+    }
+  }
+
+  duties
+}
+
+test "a roster is permitted, wastes nobody, and leaves no gap that one more agent could help" (
+  sketches: [Sketch; 2],
+  agents: [u8; 8],
+) {
+  shifts = [sketches[0].shift("A"), sketches[1].shift("B")]
+  needs = needs_from(monday("22:00"), agents.map(need => Size(need)))
+  duties = propose(needs, shifts)
+  expect roster.is_permitted(duties, shifts)
+  expect duties.map(duty => duty.hours.start).is_sorted()
+
+  for i, duty in duties {
+    var fewer = copy duties
+    fewer[i].agents = duty.agents - 1
+    expect missing(needs, fewer) > missing(needs, duties)
+  }
+
+  for extra in conceivable_duties(shifts) {
+    more = duties + [extra]
+    if roster.is_permitted(more, shifts) { expect missing(needs, more) == missing(needs, duties) }
+  }
+}
