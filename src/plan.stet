@@ -1,0 +1,57 @@
+// Puts the parts together: each half hour's need, a roster, and what that roster achieves.
+import ./forecast { HalfHour }
+import ./need { Target }
+import ./planner
+import ./policy { Policy }
+import ./queue { Prediction, Traffic }
+import ./roster { Duty, agents_throughout }
+
+pub data Staffing { start: Int, traffic: Traffic, needed: Size, cover: Size }
+
+pub type Plan {
+  pub readonly target: Target,
+  pub readonly duties: List<Duty>,
+  pub readonly half_hours: List<Staffing>,
+}
+  // Only agents who are on the phones for all of a half hour count as its cover.
+  claim every half_hour in @half_hours {
+    half_hour.cover == agents_throughout(@duties, half_hour.start)
+  }
+
+pub fn Plan.new(forecast: [HalfHour], policy: Policy) -> Plan {
+  claim roster.is_permitted(result.duties, policy.shifts)
+  claim result.half_hours.size == forecast.size
+  claim every i in 0..forecast.size { result.half_hours[i].start == forecast[i].start }
+
+  var needs = Map<Int, Size>()
+  for half_hour in forecast {
+    needs[half_hour.start] = need.agents_needed(half_hour.traffic, policy.target)
+  }
+
+  duties = planner.propose(needs, policy.shifts)
+  if not roster.is_permitted(duties, policy.shifts) { panic("the roster breaks the policy") }
+
+  half_hours = forecast.map(half_hour => Staffing {
+    start: half_hour.start,
+    traffic: half_hour.traffic,
+    needed: needs[half_hour.start],
+    cover: roster.cover(duties, half_hour.start),
+  })
+
+  Plan { target: policy.target, duties, half_hours }
+}
+
+// Returns every half hour that the roster leaves short, in order, and no other.
+pub fn Plan.shortfalls(self) -> List<Staffing> {
+  claim identical(
+    result,
+    @half_hours.filter(half_hour => agents_throughout(@duties, half_hour.start) < half_hour.needed),
+  )
+
+  @half_hours.filter(half_hour => half_hour.cover < half_hour.needed)
+}
+
+// Predicts the waits with the agents who are on the phones, and not those who were needed.
+pub fn Plan.predict(self, half_hour: Staffing) -> Prediction? {
+  queue.predict(half_hour.traffic, half_hour.cover, @target.within_seconds)
+}

@@ -1,0 +1,41 @@
+import ./samples { monday, policy_with }
+
+// These need 15, 0 and 3 agents.
+fn morning() -> List<HalfHour> {
+  traffic = Traffic { calls: 100.0, handle_seconds: 240.0, patience_seconds: 90.0 }
+  [
+    HalfHour { start: monday("8:00"), traffic },
+    HalfHour { start: monday("8:30"), traffic: Traffic { ..traffic, calls: 0.0 } },
+    HalfHour { start: monday("9:00"), traffic: Traffic { ..traffic, calls: 10.0 } },
+  ]
+}
+
+fn Staffing.counts(self) -> (Int, Int, Int) { (@start, @needed, @cover) }
+
+test "a limit on a shift leaves the peak short, and its waits are for the agents who are there" {
+  shift = `{"name": "A", "length": "1:30", "starts": ["8:00"], "max_per_day": 14}`
+  plan = Plan(morning(), policy_with(shift))
+  expect plan.shortfalls().map(short => short.counts()) == [(monday("8:00"), 15, 14)]
+  expect plan.predict(plan.half_hours[0]) is some(prediction)
+    and prediction.answered_in_time.is_near(0.7505663745323, 1e-10)
+}
+
+test "a break that everybody has to take at once leaves that half hour short" {
+  shift = `{"name": "A", "length": "1:30", "starts": ["8:00"], "breaks": [{"minutes": 1, "after": "1:00"}]}`
+  plan = Plan(morning(), policy_with(shift))
+  expect plan.shortfalls().map(short => short.counts()) == [(monday("9:00"), 3, 0)]
+}
+
+test "with no shifts, every half hour that has calls is short" {
+  expect Plan(morning(), policy_with("")).shortfalls().map(short => short.counts())
+    == [(monday("8:00"), 15, 0), (monday("9:00"), 3, 0)]
+}
+
+test "a half hour is listed exactly when its predicted waits miss the target" {
+  shift = `{"name": "A", "length": "1:30", "starts": ["8:00"], "max_per_day": LIMIT}`
+  plan = Plan(morning(), policy_with(shift.replace("LIMIT", "{each(0..=16)}")))
+  for half_hour in plan.half_hours {
+    misses = plan.predict(half_hour) is some(prediction) and prediction.answered_in_time < 0.8
+    expect plan.shortfalls().has(half_hour) == misses
+  }
+}
