@@ -1,15 +1,16 @@
 // staffing FORECAST POLICY
 //
-// Prints the agents that a support line needs in each half hour.
+// Prints a roster for a support line, with its predicted waits and the half hours it leaves short.
 import cli
 import io
 import system
-import ./clock
 import ./forecast
-import ./need
+import ./plan { Plan }
 import ./policy
+import ./report
 
-// Works out the agents needed for a forecast of calls.
+// Works out the agents needed for a forecast of calls, and covers that need with shifts. Exits
+// with 1 if the roster leaves a half hour short.
 data Options {
   forecast: cli.File,  // CSV with the columns date, time and calls
   policy: cli.File,    // JSON with the target and the permitted shifts
@@ -24,7 +25,7 @@ fn read(file: cli.File) -> Text {
   io.read_text(file.path()) catch e { fail Failure.bad_input(e.unquoted()) }
 }
 
-fn run(options: Options) {
+fn make_plan(options: Options) -> Plan {
   policy_text = read(options.policy)
   forecast_text = read(options.forecast)
   rules = policy.parse(policy_text) catch e { fail Failure.bad_input("{options.policy}: {e}") }
@@ -32,13 +33,16 @@ fn run(options: Options) {
     fail Failure.bad_input("{options.forecast}: {e}")
   }
 
-  var output = ""
-  for half_hour in half_hours {
-    agents = need.agents_needed(half_hour.traffic, rules.target)
-    output.add("{clock.date_of(half_hour.start)} {clock.time_of(half_hour.start)} {agents}\n")
+  Plan(half_hours, rules)
+}
+
+fn run(options: Options) -> u8 {
+  plan = make_plan(options)
+  io.write_stdout(report.full_text(plan)) catch e {
+    fail Failure.write_failed("the output is incomplete: {e}")
   }
 
-  io.write_stdout(output) catch e { fail Failure.write_failed("the output is incomplete: {e}") }
+  if plan.shortfalls().is_empty() { 0 } else { 1 }
 }
 
 // Prints the message on standard error, with any control characters escaped, and returns the code.
@@ -49,11 +53,9 @@ fn report_error(exit_code: u8, message: Str) -> u8 {
 fn main() -> u8 {
   options = cli.read<Options>("staffing") catch e { return cli.report(e) }
   run(options) catch failure {
-    return match failure {
+    match failure {
       :bad_input(message) => report_error(2, message)
       :write_failed(message) => report_error(3, message)
     }
   }
-
-  0
 }

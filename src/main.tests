@@ -18,10 +18,48 @@ fn with_tool(scene: fn()) {
   scenarios.run(main, autostart: false, files: [("calls", calls), ("shifts", shifts)], scene)
 }
 
-test "it prints each half hour's need" with scenarios {
+test "it prints the roster and the predicted waits" with scenarios {
+  expected = """
+    Target: 80% of calls answered within 20 seconds
+
+    Roster
+    Date        Start  End    Shift  Agents  Breaks
+    2027-01-11  08:00  09:30  Early      15  08:30-08:45
+
+    Predicted waits
+    Date        Time   Calls  Needed  Cover  In time %  Give up %  Wait s
+    2027-01-11  08:00  100.0      15     15      81.56       7.97     5.9
+    2027-01-11  08:30    0.0       0      0
+    2027-01-11  09:00   10.0       3     15      99.99       0.00     0.0
+
+    Short half hours: none
+
+    Shifts: 15. Agent hours: 22.5 rostered, 9 needed, 0 short.
+
+    """
   with_tool(() => {
-    expect run_command("calls shifts")
-      == CommandResult { stdout: "2027-01-11 08:00 15\n2027-01-11 08:30 0\n2027-01-11 09:00 3\n" }
+    expect run_command("calls shifts") == CommandResult { stdout: expected }
+  })
+}
+
+test "it lists every short half hour, and exits with 1" with scenarios {
+  ending = """
+    2027-01-11  08:00  100.0      15     14      75.05      11.01     8.2
+    2027-01-11  08:30    0.0       0     14
+    2027-01-11  09:00   10.0       3      0       0.00     100.00
+
+    Short half hours
+    Date        Time   Needed  Cover  Short
+    2027-01-11  08:00      15     14      1
+    2027-01-11  09:00       3      0      3
+
+    Shifts: 14. Agent hours: 21 rostered, 9 needed, 2 short.
+
+    """
+  with_tool(() => {
+    write_file("tight", shifts.replace(`day": 20`, `day": 14`).replace("0:30-1:00", "1:00"))
+    outcome = run_command("calls tight")
+    expect outcome.exit_code == 1 and outcome.stderr == "" and outcome.stdout.ends_with(ending)
   })
 }
 

@@ -21,10 +21,10 @@ expect_text() {
 printf 'date,time,calls\n2027-01-11,8:00,100\n' > calls.csv
 cat > policy.json <<'END'
 {"target": {"percent": 80, "within_seconds": 20}, "handle_seconds": 240, "patience_seconds": 90,
- "shifts": []}
+ "shifts": [{"name": "Early", "length": "4:00", "starts": ["8:00"]}]}
 END
 expect_exit 0 "$PROGRAM" calls.csv policy.json
-expect_text out '08:00 15'
+expect_text out '08:00  12:00  Early      15'
 
 expect_exit 2 "$PROGRAM" missing policy.json
 expect_text err 'no such file or folder'
