@@ -86,8 +86,7 @@ fn DayPlan.best_addition(self, shifts: [Shift], count: Int, current: Pattern?) -
 
   var best: Pattern? = none, best_saving = 0.0
   for pattern in take candidates {
-    saving =
-      worth.of_pattern(pattern, shifts) - F64(count * patterns.slots(shifts[pattern.shift].length))
+    saving = worth.of_pattern(pattern, shifts) - F64(count * pattern.cost(shifts))
     if saving > best_saving {
       best = pattern
       best_saving = saving

@@ -6,6 +6,7 @@ import ./day_plan { DayPlan, Demand }
 import ./patterns { Pattern, horizon }
 import ./policy { Shift }
 import ./roster { Duty }
+import ./rounding
 
 // The roster so far. `demand` has each half hour by its start.
 type Draft { demand: Map<Int, Demand>, agents: Map<Date, Map<Pattern, Int>> }
@@ -15,6 +16,12 @@ pub fn propose(needs: Map<Int, Size>, shifts: [Shift]) -> List<Duty> {
   var draft = Draft { demand: Map(), agents: Map() }
   for start, need in needs { draft.demand[start] = Demand { need, lack: need } }
   dates = start_dates(needs)
+
+  for date in dates {
+    var day = draft.day(date)
+    rounding.fill(edit day, shifts, date.plus_days(1).map(tomorrow => draft.day(tomorrow)))
+    draft.keep(day)
+  }
 
   // A change to one day's night shifts can make another day's worth changing.
   var is_changed = true

@@ -111,3 +111,64 @@ test "a roster is permitted, wastes nobody, and leaves no gap that one more agen
     if roster.is_permitted(more, shifts) { expect missing(needs, more) == missing(needs, duties) }
   }
 }
+
+fn rostered_slots(duties: [Duty]) -> Int {
+  duties.sum(duty => duty.agents * duty.hours.minutes() / 30)
+}
+
+test "it finds a roster that no single move leads to" {
+  // Starting with the longest shift, at 8:30, would leave both ends to cover.
+  shifts = `
+    {"name": "Long", "length": "2:00", "starts": ["8:30"]},
+    {"name": "Short", "length": "1:30", "starts": ["8:00", "9:30"]}
+    `
+  size = each(1, 7, 1_000_000)
+  needs = needs_from(monday("8:00"), List.filled(6, Size(size)))
+  expect covers(needs, propose(needs, policy_with(shifts).shifts)) == List.filled(6, size)
+}
+
+test "a night shift isn't used for what tomorrow's shift does for less" {
+  shifts = `
+    {"name": "Night", "length": "10:00", "starts": ["22:00"]},
+    {"name": "Morning", "length": "2:00", "starts": ["6:00"]}
+    `
+  needs = needs_from(monday("6:00"), [5, 5, 5, 5])
+  expect propose(needs, policy_with(shifts).shifts).map(duty => duty.shift) == ["Morning"]
+}
+
+// Tries every roster that has up to two agents on each of these duties, and returns the least
+// (missing, rostered) of those that are permitted.
+fn best_possible(needs: Map<Int, Size>, choices: [Duty], shifts: [Shift]) -> (Int, Int) {
+  var best = (missing(needs, []), 0)
+  for code in 0..Int(3).pow(choices.size) {
+    duties =
+      List.filled_by(choices.size, i => Duty { ..choices[i], agents: code / Int(3).pow(i) % 3 })
+    if roster.is_permitted(duties, shifts) {
+      best = min(best, (missing(needs, duties), rostered_slots(duties)))
+    }
+  }
+
+  best
+}
+
+test "on 243 tiny lines it misses the fewest agents, and on all but one it takes the fewest hours" {
+  limited = `
+    {"name": "A", "length": "1:30", "starts": ["8:00-9:00"], "max_per_day": 2,
+     "breaks": [{"minutes": 30, "after": "0:30"}]},
+    {"name": "B", "length": "1:00", "starts": ["8:00", "9:00-9:30"], "max_per_day": 2}
+    `
+  shifts = policy_with(limited).shifts
+  choices = List.filled_by(3, i => Pattern { shift: 0, start: 16 + i, breaks: [17 + i] })
+    + [16, 18, 19].map(start => Pattern { shift: 1, start, breaks: [] })
+  possible = choices.map(pattern => pattern.duty(shifts, monday("0:00"), 1))
+  for code in 0..243 {
+    needs = needs_from(monday("8:00"), List.filled_by(5, i => Size(code / Int(3).pow(i) % 3)))
+    duties = propose(needs, shifts)
+    (fewest_missing, fewest_slots) = best_possible(needs, possible, shifts)
+    expect missing(needs, duties) == fewest_missing
+
+    // Rounding never takes an agent back, and here its first choice costs half an hour.
+    extra_slots = if needs.values() == [0, 1, 1, 1, 1] { 1 } else { 0 }
+    expect rostered_slots(duties) == fewest_slots + extra_slots
+  }
+}
