@@ -4,8 +4,8 @@
 #include "stet.h"
 
 static F64List apply(double function(double), F64Slice numbers) {
-  F64List results = {0};
-  for (size_t i = 0; i < numbers.size; i++) stet_push(&results, function(numbers.data[i]));
+  F64List results = {stet_allocate(numbers.size * sizeof(double)), numbers.size};
+  for (size_t i = 0; i < numbers.size; i++) results.data[i] = function(numbers.data[i]);
   return results;
 }
 

@@ -10,8 +10,8 @@ import ./libm { Libm }
 // The share of the largest term that may be left out on each side. It's less than a float can hold.
 const negligible = 1e-17
 
-// How many terms to ask the C library for at once.
-const batch_size = 32
+// A call to the C library costs far more than a term, so terms are asked for in growing batches.
+const first_batch_size = 32
 
 // The terms that matter. Term number `first + i` is `values[i] * exp(log_scale)`.
 pub data Terms { first: Int, values: List<F64>, log_scale: F64 }
@@ -40,7 +40,7 @@ fn Series.side(self, direction: Int, count: Int) -> List<F64> {
   var values = List<F64>()
   while values.size < count {
     numbers = List.filled_by(
-      min(batch_size, count - values.size),
+      min(first_batch_size + values.size / 2, count - values.size),
       i => @peak + direction * (values.size + i + 1),
     )
 
