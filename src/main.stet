@@ -1,4 +1,4 @@
-// staffing FORECAST POLICY
+// staffing FORECAST POLICY [--csv roster|waits]
 //
 // Prints a roster for a support line, with its predicted waits and the half hours it leaves short.
 import cli
@@ -14,9 +14,10 @@ import ./report
 data Options {
   forecast: cli.File,  // CSV with the columns date, time and calls
   policy: cli.File,    // JSON with the target and the permitted shifts
+  csv: report.Sheet?,  // print one table as CSV, with any short half hours on standard error
 }
 
-Options is cli.Cli { forecast as "FORECAST", policy as "POLICY" }
+Options is cli.Cli { forecast as "FORECAST", policy as "POLICY", csv as "--csv" }
 
 // The ways that a run can fail. Each one holds the message for the user.
 type Failure = bad_input(Text) | write_failed(Text)
@@ -38,11 +39,19 @@ fn make_plan(options: Options) -> Plan {
 
 fn run(options: Options) -> u8 {
   plan = make_plan(options)
-  io.write_stdout(report.full_text(plan)) catch e {
-    fail Failure.write_failed("the output is incomplete: {e}")
+  is_short = not plan.shortfalls().is_empty()
+  if options.csv is some(sheet) {
+    if is_short { io.print_error(report.shortfalls_text(plan).trim_end()) }
+    print(report.csv_text(plan, sheet))
+  } else {
+    print(report.full_text(plan))
   }
 
-  if plan.shortfalls().is_empty() { 0 } else { 1 }
+  if is_short { 1 } else { 0 }
+}
+
+fn print(text: Str) {
+  io.write_stdout(text) catch e { fail Failure.write_failed("the output is incomplete: {e}") }
 }
 
 // Prints the message on standard error, with any control characters escaped, and returns the code.

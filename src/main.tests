@@ -63,6 +63,38 @@ test "it lists every short half hour, and exits with 1" with scenarios {
   })
 }
 
+test "the roster can be printed as CSV, in which a name can't be a formula" with scenarios {
+  expected = `
+    Date,Start,End,Shift,Agents,Breaks
+    "2027-01-11","08:00","09:30","'=A1","15","08:30-08:45"
+
+    `
+  with_tool(() => {
+    write_file("odd", shifts.replace("Early", "=A1"))
+    expect run_command("calls odd --csv roster") == CommandResult { stdout: expected }
+  })
+}
+
+test "with CSV, short half hours are still listed, on standard error" with scenarios {
+  stdout = """
+    Date,Time,Calls,Needed,Cover,In time %,Give up %,Wait s
+    2027-01-11,08:00,100.0,15,14,75.05,11.01,8.2
+    2027-01-11,08:30,0.0,0,0,,,
+    2027-01-11,09:00,10.0,3,14,99.99,0.00,0.0
+
+    """
+  stderr = """
+    Short half hours
+    Date        Time   Needed  Cover  Short
+    2027-01-11  08:00      15     14      1
+
+    """
+  with_tool(() => {
+    write_file("tight", shifts.replace(`day": 20`, `day": 14`))
+    expect run_command("calls tight --csv waits") == CommandResult { exit_code: 1, stdout, stderr }
+  })
+}
+
 fn refusal(message: Str) -> CommandResult {
   CommandResult { exit_code: 2, stderr: "staffing: {message}\n" }
 }

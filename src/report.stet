@@ -1,4 +1,5 @@
 // Turns a plan into tables for the manager.
+import csv
 import unicode { Align }
 import ./clock
 import ./need
@@ -32,6 +33,19 @@ pub fn full_text(plan: Plan) -> Text {
   ]
 
   sections.join("\n")
+}
+
+pub type Sheet = roster | waits
+
+pub fn csv_text(plan: Plan, sheet: Sheet) -> Text {
+  chosen = match sheet {
+    :roster => roster_table(plan)
+    :waits => waits_table(plan)
+  }
+
+  var writer = csv.Writer.for_people(',', line_ending: :lf)
+  for row in chosen.rows { writer.write_row(row) }
+  writer.take_text()
 }
 
 pub fn shortfalls_text(plan: Plan) -> Text {
@@ -100,7 +114,8 @@ fn summary(plan: Plan) -> Text {
   rostered = plan.duties.sum(duty => duty.agents * duty.hours.minutes())
   needed = plan.half_hours.sum(half_hour => half_hour.needed * clock.half_hour)
   missing = plan.shortfalls().sum(short => (short.needed - short.cover) * clock.half_hour)
-  "Shifts: {shifts}. Agent hours: {hours(rostered)} rostered, {hours(needed)} needed, {hours(missing)} short.\n"
+  totals = "{hours(rostered)} rostered, {hours(needed)} needed, {hours(missing)} short"
+  "Shifts: {shifts}. Agent hours: {totals}.\n"
 }
 
 fn when(moment: Int) -> List<Text> { ["{clock.date_of(moment)}", clock.time_of(moment)] }
