@@ -117,3 +117,27 @@ test "output that's lost is reported" with scenarios {
     expect process.wait_for_exit(1m) == 3
   })
 }
+
+fn damaged(text: Str, position: u16, new_byte: u8?) -> List<u8> {
+  var bytes = copy text.bytes
+  index = Int(position) % bytes.size
+  if new_byte is some(byte) { bytes[index] = byte } else { bytes.truncate(index) }
+  bytes
+}
+
+test "a damaged file gives a whole report or a refusal, and never a crash" (
+  position: u16,
+  new_byte: u8?,
+  is_in_policy: Bool,
+) with scenarios {
+  with_tool(() => {
+    write_file("bad", damaged(if is_in_policy { shifts } else { calls }, position, new_byte))
+    outcome = run_command(if is_in_policy { "calls bad" } else { "bad shifts" })
+    if outcome.exit_code == 2 {
+      expect outcome.stdout == "" and outcome.stderr.starts_with("staffing: bad: ")
+    } else {
+      expect outcome.exit_code == if outcome.stdout.contains("hours: none") { 0 } else { 1 }
+      expect outcome.stdout.ends_with(" short.\n") and outcome.stderr == ""
+    }
+  })
+}
