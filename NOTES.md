@@ -7,7 +7,10 @@
   are exponential, nobody rings back, and each half hour is in its own steady state.
 - **What if a break takes only part of a half hour?** The agent doesn't count for any of it.
 - **What if the permitted shifts can't cover the need?** The roster aims for the fewest missing
-  agent half hours, and then for the fewest rostered hours. It doesn't promise the best there is.
+  agent half hours, even if that leaves a quiet half hour with nobody. It doesn't promise the best
+  roster there is.
+- **Is the roster of named people?** No. It counts agents on each shift, so it knows nothing of
+  anyone's weekly hours or rest between shifts.
 
 ## Rules that must always hold
 1. The agents that I'm told I need meet my target, and one fewer wouldn't.
@@ -16,3 +19,19 @@
 4. The roster has only shifts that I permit, each with all its breaks, and no more than I allow.
 5. The predicted waits are the model's, for the agents who are really on the phones.
 6. A mistake in my files is refused and pointed out, and never turned into a plan.
+
+## Other rules
+- A half hour has 0 to 100,000 calls, and the average times are 1 to 86,400 seconds. Past those, the
+  model's rounding could change an answer. The target's wait is 0 to 86,400 seconds.
+- The target is above 0% and below 100%, with up to two decimal places.
+- "In time %" is rounded down, so a half hour that misses the target never looks as if it met it.
+- A half hour with no calls needs no agents, and one with any calls needs at least one.
+- The forecast's rows may be in any order. One that's repeated is refused, and so is a gap between
+  two rows of the same date. Other half hours that aren't listed are closed.
+- A blank `handle_seconds` or `patience_seconds` cell takes the policy's average.
+- A column or a JSON name that isn't known is refused, as are two shifts with the same name.
+- A shift is at most 24 hours. Each break has to end before the next one's earliest start, and by
+  the end of the shift, even if it begins as late as it may.
+- A shift belongs to the date that it starts on. That may be the day before the forecast begins, if
+  it covers the first morning.
+- Times are the line's own clock. Every day has 48 half hours, even when the clocks change.
