@@ -39,6 +39,8 @@ pub fn agents_needed(traffic: Traffic, target: Target) -> Size {
 
   while too_few + 1 < enough {
     invariant too_few < enough and meets_target(traffic, target, too_few) returned false
+
+    // The answer stays between a number that was seen to miss and one that was seen to meet it.
     invariant meets_target(traffic, target, enough) returned true
 
     middle = (too_few + enough) / 2

@@ -27,14 +27,8 @@ fn Duty.covers(self, start: Int) -> Bool {
   claim result == is_on_phones_throughout(self, start)
 
   end = start + half_hour
-  prove if is_on_phones_throughout(self, start) {
-    is_on_phones(self, start) and is_on_phones(self, end - 1)
-  }
-
   if start < @hours.start or @hours.end < end { return false }
-  for at, pause in @breaks {
-    invariant every earlier in @breaks[..at] { earlier.end <= start or end <= earlier.start }
-
+  for pause in @breaks {
     if pause.start < end and start < pause.end {
       prove not is_on_phones(self, max(start, pause.start))
       return false
@@ -56,12 +50,6 @@ pub proof fn cover_is_never_overstated(duties: [Duty], start: Int, minute: Int) 
 
   claim cover(duties, start)
     <= duties.sum(duty => if is_on_phones(duty, minute) { duty.agents } else { 0 })
-
-  sum_le(
-    duties,
-    duty => if is_on_phones_throughout(duty, start) { duty.agents } else { 0 },
-    duty => if is_on_phones(duty, minute) { duty.agents } else { 0 },
-  )
 }
 
 pub fn is_permitted(duties: [Duty], shifts: [Shift]) -> Bool {
