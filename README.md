@@ -59,8 +59,8 @@ the largest until the remainder is negligible.
 Shifts are fitted by a linear program for each day, which is rounded to whole agents and then
 improved by moving them. It aims for the fewest missing agent half hours, then an even spread of any
 shortage, and then the fewest hours. It comes close, but may miss the best: when the limits leave no
-slack, it can leave a half hour short that another roster would cover. A week takes about a second,
-and a year of a line that never closes takes under a minute.
+slack, it can leave a half hour short that another roster would cover. With a few kinds of shift and a
+few hundred agents, a week takes about a second, and a year that never closes under a minute.
 
 ## What's proved, and what isn't
 **Proved,** for every run that finishes:
@@ -75,8 +75,8 @@ and a year of a line that never closes takes under a minute.
 limits. That check is itself only tested.
 
 **Only tested:**
-- The model's numbers. They agree with a 40-digit reference to 9 places, or to 7 at the ends of the
-  permitted ranges, and with a simulation of the calls.
+- The model's numbers. They agree with a simulation of the calls, and with a high-precision
+  reference to 9 places, or to one part in ten million at the ends of the permitted ranges.
 - That more agents never do worse, which is why no smaller number meets the target either, and that
   each half hour is given its own requirement.
 - How good the roster is: nobody on it is spare, no further permitted shift would help a short half
