@@ -39,9 +39,65 @@ pub Mistake is Shown {
   }
 }
 
+// Each is later than all those before it, so no two have the same start.
+pub spec fn is_in_order(half_hours: [HalfHour]) -> Bool {
+  every j in 0..half_hours.size {
+    every i in 0..j { half_hours[i].start < half_hours[j].start }
+  }
+}
+
+// The half hour has the row's time, calls and averages, or the policy's where the row has none.
+spec fn is_from_row(half_hour: HalfHour, row: Row, policy: Policy) -> Bool {
+  traffic = half_hour.traffic
+  half_hour.start == row.date.day_number() * 1440 + row.time.minutes
+    and identical(traffic.calls, row.calls)
+    and identical(traffic.handle_seconds, row.handle_seconds else policy.handle_seconds)
+    and identical(traffic.patience_seconds, row.patience_seconds else policy.patience_seconds)
+}
+
+// The cells of each record in the text, by the csv library's definition. The first is the header.
+spec fn records(text: Str) -> List<List<List<u8>>> {
+  csv.table_of(csv.without_bom(text, true), ',')
+}
+
 // Returns the half hours in order of time. The policy gives the averages that a row leaves out.
 pub fn parse(text: Str, policy: Policy) -> List<HalfHour> {
+  claim if succeeds {
+    result.size == records(text).size - 1 and is_in_order(result)
+  }
+
+  // Each row becomes exactly one half hour, and there are no others.
+  claim if succeeds {
+    read_rows(text) returns rows
+      and every row in rows {
+        result.count(half_hour => is_from_row(half_hour, row, policy)) == 1
+      }
+      and every half_hour in result {
+        any row in rows { is_from_row(half_hour, row, policy) }
+      }
+  }
+
+  var half_hours = read_rows(text).map(row => row.half_hour(policy))
+  half_hours.sort_by_int(half_hour => half_hour.start)
+  check_sequence(half_hours)
+  half_hours
+}
+
+fn read_rows(text: Str) -> List<Row> {
+  // The records below the header are decoded in turn, and every one is kept.
+  claim before csv.Reader.decode<Row>(reader, _) {
+    records(text).get(csv.Reader.decode<Row>.calls.size + 1) is some(cells)
+      and csv.has_same_cells([reader.row], [cells])
+  }
+
+  claim if succeeds {
+    result.size == max(records(text).size - 1, 0)
+      and result.size == csv.Reader.decode<Row>.calls.size
+      and every i, row in result { identical(csv.Reader.decode<Row>.calls[i].result, row) }
+  }
+
   var reader = csv.named_reader(text, ',')
+  proof csv.table_splits_at_first_record(reader.names, csv.without_bom(text, true), ',')
   reader.rename_columns(name => name.trim().lower_ascii())
 
   // A misspelled column would silently get the policy's average.
@@ -49,14 +105,19 @@ pub fn parse(text: Str, policy: Policy) -> List<HalfHour> {
     if not csv.column_names<Row>().has(name) { fail Mistake.unknown_column(name) }
   }
 
-  var half_hours = List<HalfHour>()
+  var rows = List<Row>()
   while reader.next() {
-    half_hours.push(reader.decode<Row>(row_options).half_hour(policy))
+    invariant not reader.is_exact() and reader.separator_byte() == ','
+    invariant rows.size <= max(records(text).size - 1, 0)
+    invariant csv.table_of(reader.remaining(), ',')
+      == records(text)[min(rows.size + 1, records(text).size)..]
+    invariant rows.size == csv.Reader.decode<Row>.calls.size
+    invariant every i, row in rows { identical(csv.Reader.decode<Row>.calls[i].result, row) }
+
+    rows.push(reader.decode<Row>(row_options))
   }
 
-  half_hours.sort_by_int(half_hour => half_hour.start)
-  check_sequence(half_hours)
-  half_hours
+  rows
 }
 
 fn Row.half_hour(self, policy: Policy) -> HalfHour {
@@ -70,8 +131,18 @@ fn Row.half_hour(self, policy: Policy) -> HalfHour {
   }
 }
 
+// There's a half hour, and each of the rest comes right after the one before, or on another day.
+spec fn is_unbroken(half_hours: [HalfHour]) -> Bool {
+  half_hours.size > 0 and every i in 1..half_hours.size {
+    half_hours[i].start == half_hours[i - 1].start + 30
+      or half_hours[i].start.floor_div(1440) != half_hours[i - 1].start.floor_div(1440)
+  }
+}
+
 // A gap inside a day is more likely a lost row than a closed line, and it would go unstaffed.
 fn check_sequence(half_hours: [HalfHour]) {
+  claim succeeds == is_unbroken(half_hours)
+
   if half_hours.is_empty() { fail Mistake.empty }
   for i in 1..half_hours.size {
     previous = half_hours[i - 1].start

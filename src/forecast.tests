@@ -1,3 +1,4 @@
+import random
 import ./need { Target }
 
 fn parsed(text: Str) -> List<HalfHour> {
@@ -58,4 +59,47 @@ test "a wrong header, or no rows, is refused" {
   expect complaint("date,time\n2027-01-11,8:00").contains("calls")
   expect complaint("date,time,calls, Calls\n2027-01-11,8:00,1,2") != "accepted"
   expect complaint(each("", "date,time,calls\n")) == "there are no half hours"
+}
+
+data Cells { calls: Calls, handle: Seconds?, patience: Seconds? }
+type Rows = List<Cells> where 1 <= it.size <= 60
+
+fn cell(seconds: Seconds?) -> Text {
+  if seconds is some(value) { "{value}" } else { "" }
+}
+
+test "each row becomes its own half hour, in whatever order the rows and columns come" (
+  rows: Rows,
+  first_slot: u8,
+  seed: u64,
+) {
+  var rng = random.new(seed), order: List<Int> = [0, 1, 2, 3, 4]
+  rng.shuffle(edit order)
+
+  var lines = List<Text>(), expected = List<HalfHour>()
+  for i, row in rows {
+    slot = Int(first_slot) + i
+    cells: List<Text> = [
+      "1970-01-{(1 + slot / 48).zero_pad(2)}",
+      "{slot % 48 / 2}:{slot % 2 * 3}0",
+      "{row.calls}",
+      cell(row.handle),
+      cell(row.patience),
+    ]
+    lines.push(order.map(column => cells[column]).join(","))
+
+    traffic = Traffic {
+      calls: row.calls,
+      handle_seconds: row.handle else 240.0,
+      patience_seconds: row.patience else 90.0,
+    }
+
+    expected.push(HalfHour { start: 30 * slot, traffic })
+  }
+
+  rng.shuffle(edit lines)
+  names = ["date", "time", "calls", "handle_seconds", "patience_seconds"]
+  text = "{order.map(column => names[column]).join(",")}\n{lines.join("\n")}"
+  expect parsed(text) == expected
+  expect complaint("{text}\n{lines[0]}").ends_with("is listed twice")
 }
