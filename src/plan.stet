@@ -1,5 +1,5 @@
 // Puts the parts together: each half hour's need, a roster, and what that roster achieves.
-import ./forecast { HalfHour }
+import ./forecast { HalfHour, is_in_order }
 import ./need { Target }
 import ./planner
 import ./policy { Policy }
@@ -19,12 +19,27 @@ pub type Plan {
   }
 
 pub fn Plan.new(forecast: [HalfHour], policy: Policy) -> Plan {
+  // Needs are looked up by their starts, so a repeated start would get another row's.
+  proved require is_in_order(forecast)
+
   claim roster.is_permitted(result.duties, policy.shifts)
   claim result.half_hours.size == forecast.size
-  claim every i in 0..forecast.size { result.half_hours[i].start == forecast[i].start }
+  claim identical(result.target, policy.target)
+
+  // Each half hour has its own row's time and traffic, and the requirement for that traffic.
+  claim every i, row in forecast {
+    result.half_hours[i].start == row.start
+      and identical(result.half_hours[i].traffic, row.traffic)
+      and need.is_requirement(row.traffic, policy.target, result.half_hours[i].needed)
+  }
 
   var needs = Map<Int, Size>()
-  for half_hour in forecast {
+  for done, half_hour in forecast {
+    invariant every row in forecast[..done] {
+      needs.get(row.start) is some(agents)
+        and need.is_requirement(row.traffic, policy.target, agents)
+    }
+
     needs[half_hour.start] = need.agents_needed(half_hour.traffic, policy.target)
   }
 

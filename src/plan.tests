@@ -39,3 +39,21 @@ test "a half hour is listed exactly when its predicted waits miss the target" {
     expect plan.shortfalls().has(half_hour) == misses
   }
 }
+
+test "each half hour needs what its own traffic takes to meet the policy's target" {
+  traffic = morning()[0].traffic
+  forecast = [
+    HalfHour { start: monday("8:00"), traffic },
+    HalfHour { start: monday("8:30"), traffic: Traffic { ..traffic, handle_seconds: 480.0 } },
+    HalfHour { start: monday("9:00"), traffic: Traffic { ..traffic, patience_seconds: 9000.0 } },
+  ]
+
+  target = Target { percent: 70, within_seconds: 120.0 }
+  plan = Plan(forecast, Policy { ..policy_with(""), target })
+  expect Set.of(plan.half_hours.map(half_hour => half_hour.needed)).size == 3
+  for i, row in forecast {
+    needed = plan.half_hours[i].needed
+    expect queue.answered_in_time(row.traffic, needed - 1, 120.0) < 0.7
+    expect queue.answered_in_time(row.traffic, needed, 120.0) >= 0.7
+  }
+}
