@@ -33,6 +33,72 @@ test "every smaller number misses the target, and every larger one meets it" {
   }
 }
 
+// Adds one agent at a time until the highest target is met. If the percentage never falls, then at
+// every target, the numbers that miss it are all below those that meet it.
+fn expect_steady_rise(traffic: Traffic, seconds: queue.Wait) {
+  var agents: Size = 0, reached: Hundredths = 0
+  while reached < 99.99 {
+    agents += 1
+    next = percent_reached(queue.answered_in_time(traffic, agents, seconds))
+    expect next >= reached
+    reached = next
+  }
+}
+
+test "on any line with a load of up to 200, another agent never does worse" (
+  traffic: Traffic,
+  seconds: queue.Wait,
+) {
+  set_time_limit(120s)
+
+  // With no calls there's no share to compare, and the program never asks the model for one.
+  if traffic.calls == 0.0 {
+    expect agents_needed(traffic, Target { percent: 99.99, within_seconds: seconds }) == 0
+    return
+  }
+
+  calls = min(traffic.calls, 200.0 * 1800.0 / traffic.handle_seconds)
+  expect_steady_rise(Traffic { ..traffic, calls }, seconds)
+}
+
+test "on lines with thousands of calls, another agent never does worse" {
+  set_time_limit(120s)
+  (calls, handle_seconds, patience_seconds, seconds) = each(
+    (2000.0, 600.0, 1.0, 20.0),
+    (2000.0, 600.0, 3000.0, 60.0),
+    (10_000.0, 180.0, 90.0, 20.0),
+    (100_000.0, 9.0, 30.0, 0.0),
+  )
+
+  expect_steady_rise(Traffic { calls, handle_seconds, patience_seconds }, seconds)
+}
+
+test "at any size, numbers near and far below the need miss the target, and those above meet it" (
+  traffic: Traffic,
+  target: Target,
+) {
+  set_time_limit(120s)
+  needed = agents_needed(traffic, target)
+  var distance = 1
+  while distance <= needed {
+    expect not meets_target(traffic, target, needed - distance)
+    expect meets_target(traffic, target, needed + distance)
+    distance += 1 + distance / 2
+  }
+}
+
+// In a sweep of the ends of the ranges, these came nearest to a fall. An agent adds about 1e-9 to
+// the share, and rounding moves it by a third of that.
+test "where an agent matters least, rounding doesn't undo their help" {
+  set_time_limit(120s)
+  traffic = Traffic { calls: 100_000.0, handle_seconds: 86_400.0, patience_seconds: each(1.0, 3.0) }
+  within_seconds = each(0.0, 0.1)
+  needed = agents_needed(traffic, Target { percent: 0.01, within_seconds })
+  shares =
+    List.filled_by(100, i => queue.answered_in_time(traffic, needed - 50 + i, within_seconds))
+  for i in 1..shares.size { expect shares[i - 1] < shares[i] }
+}
+
 test "the need is never less than it takes to talk to the target's share of callers" (
   traffic: Traffic,
   target: Target,
