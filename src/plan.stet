@@ -22,7 +22,7 @@ pub fn Plan.new(forecast: [HalfHour], policy: Policy) -> Plan {
   // Needs are looked up by their starts, so a repeated start would get another row's.
   proved require is_in_order(forecast)
 
-  claim roster.is_permitted(result.duties, policy.shifts)
+  claim roster.keeps_to(result.duties, policy.shifts)
   claim result.half_hours.size == forecast.size
   claim identical(result.target, policy.target)
 

@@ -44,9 +44,22 @@ fn has_distinct_names(shifts: [Shift]) -> Bool {
   Set.of(shifts.map(shift => shift.name)).size == shifts.size
 }
 
+spec fn Break.latest_end(self) -> Int { @after.last.minutes + @minutes }
+
 fn breaks_fit(breaks: [Break], length: Hours) -> Bool {
+  claim result == every j, pause in breaks {
+    pause.latest_end() <= length.minutes
+      and every i in 0..j { breaks[i].latest_end() <= pause.after.first.minutes }
+  }
+
   var latest_end = 0
-  for pause in breaks {
+  for done, pause in breaks {
+    invariant latest_end == if done == 0 { 0 } else { breaks[done - 1].latest_end() }
+    invariant every j in 0..done {
+      breaks[j].latest_end() <= latest_end
+        and every i in 0..j { breaks[i].latest_end() <= breaks[j].after.first.minutes }
+    }
+
     if pause.after.first.minutes < latest_end { return false }
     latest_end = pause.after.last.minutes + pause.minutes
   }
