@@ -66,7 +66,30 @@ pub fn Plan.shortfalls(self) -> List<Staffing> {
   @half_hours.filter(half_hour => half_hour.cover < half_hour.needed)
 }
 
-// Predicts the waits with the agents who are on the phones, and not those who were needed.
-pub fn Plan.predict(self, half_hour: Staffing) -> Prediction? {
-  queue.predict(half_hour.traffic, half_hour.cover, @target.within_seconds)
+// The model gave this prediction for the half hour's traffic, the agents who are on the phones for
+// all of it, and the target's wait.
+pub spec fn is_prediction(plan: Plan, half_hour: Staffing, prediction: Prediction?) -> Bool {
+  any queue.predict(traffic, agents, seconds) returned answer {
+    identical(traffic, half_hour.traffic)
+      and agents == agents_throughout(plan.duties, half_hour.start)
+      and identical(seconds, plan.target.within_seconds)
+      and identical(answer, prediction)
+  }
+}
+
+// Predicts each half hour's waits with the agents who are on the phones, and not those who were
+// needed.
+pub fn Plan.predictions(self) -> List<Prediction?> {
+  claim result.size == @half_hours.size
+  claim every i, half_hour in @half_hours { is_prediction(self, half_hour, result[i]) }
+
+  var predictions = List<Prediction?>()
+  for done, half_hour in @half_hours {
+    invariant predictions.size == done
+    invariant every i in 0..done { is_prediction(self, @half_hours[i], predictions[i]) }
+
+    predictions.push(queue.predict(half_hour.traffic, half_hour.cover, @target.within_seconds))
+  }
+
+  predictions
 }

@@ -16,7 +16,7 @@ test "a limit on a shift leaves the peak short, and its waits are for the agents
   shift = `{"name": "A", "length": "1:30", "starts": ["8:00"], "max_per_day": 14}`
   plan = Plan(morning(), policy_with(shift))
   expect plan.shortfalls().map(short => short.counts()) == [(monday("8:00"), 15, 14)]
-  expect plan.predict(plan.half_hours[0]) is some(prediction)
+  expect plan.predictions()[0] is some(prediction)
     and prediction.answered_in_time.is_near(0.7505663745323, 1e-10)
 }
 
@@ -34,8 +34,8 @@ test "with no shifts, every half hour that has calls is short" {
 test "a half hour is listed exactly when its predicted waits miss the target" {
   shift = `{"name": "A", "length": "1:30", "starts": ["8:00"], "max_per_day": LIMIT}`
   plan = Plan(morning(), policy_with(shift.replace("LIMIT", "{each(0..=16)}")))
-  for half_hour in plan.half_hours {
-    misses = plan.predict(half_hour) is some(prediction) and prediction.answered_in_time < 0.8
+  for i, half_hour in plan.half_hours {
+    misses = plan.predictions()[i] is some(prediction) and prediction.answered_in_time < 0.8
     expect plan.shortfalls().has(half_hour) == misses
   }
 }
@@ -56,4 +56,12 @@ test "each half hour needs what its own traffic takes to meet the policy's targe
     expect queue.answered_in_time(row.traffic, needed - 1, 120.0) < 0.7
     expect queue.answered_in_time(row.traffic, needed, 120.0) >= 0.7
   }
+}
+
+test "a prediction counts spare agents, and leaves out those on a break" {
+  shift = `{"name": "A", "length": "1:30", "starts": ["8:00"], "breaks": [{"minutes": 1, "after": "AFTER"}]}`
+  (after, agents) = each(("0:30", 15), ("1:00", 0))
+  plan = Plan(morning(), policy_with(shift.replace("AFTER", after)))
+  expect plan.predictions()[1] is none
+  expect plan.predictions()[2] == queue.predict(morning()[2].traffic, agents, 20.0)
 }

@@ -113,6 +113,19 @@ pub fn answered_in_time(traffic: Traffic, agents: Size, within_seconds: Wait) ->
 
 // Returns none if there are no calls to predict.
 pub fn predict(traffic: Traffic, agents: Size, within_seconds: Wait) -> Prediction? {
+  claim (result is none) == (traffic.calls == 0.0)
+
+  // Every part of it is for this traffic and these agents.
+  claim before Line.new(asked, staff) { identical(asked, traffic) and staff == agents }
+
+  // The share in time is the one that the target is tested on.
+  claim if agents > 0 and result is some(prediction) {
+    any answered_in_time(asked, staff, seconds) returned share {
+      identical((asked, staff, seconds), (traffic, agents, within_seconds))
+        and identical(share, prediction.answered_in_time)
+    }
+  }
+
   if traffic.calls == 0.0 { return none }
   if agents == 0 {
     return Prediction { answered_in_time: 0.0, give_up: 1.0, wait_seconds: none }

@@ -94,9 +94,10 @@ fn waits_table(plan: Plan) -> Table {
     ("Wait s", :right),
   ])
 
-  for half_hour in plan.half_hours {
+  predictions = plan.predictions()
+  for i, half_hour in plan.half_hours {
     var row = when(half_hour.start) + [half_hour.traffic.calls.to_fixed(1)] + counts(half_hour)
-    if plan.predict(half_hour) is some(prediction) {
+    if predictions[i] is some(prediction) {
       row.push("{need.percent_reached(prediction.answered_in_time)}")
       row.push((100.0 * prediction.give_up).to_fixed(2))
       if prediction.wait_seconds is some(wait) { row.push(wait.to_fixed(1)) }
