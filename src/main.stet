@@ -27,6 +27,20 @@ fn read(file: cli.File) -> Text {
 }
 
 fn make_plan(options: Options) -> Plan {
+  // A plan is only made from what both files were accepted as.
+  claim before Plan.new(planned, followed) {
+    any read(file) returned text {
+      identical(file, options.policy)
+        and policy.parse(text) returns parsed
+        and identical(parsed, followed)
+    }
+      and any read(file) returned text {
+        identical(file, options.forecast)
+          and forecast.parse(text, followed) returns parsed
+          and identical(parsed, planned)
+      }
+  }
+
   policy_text = read(options.policy)
   forecast_text = read(options.forecast)
   rules = policy.parse(policy_text) catch e { fail Failure.bad_input("{options.policy}: {e}") }
@@ -38,6 +52,22 @@ fn make_plan(options: Options) -> Plan {
 }
 
 fn run(options: Options) -> u8 {
+  claim before print(_) { make_plan returned _ }
+
+  // A shortage always shows in the exit code, and with CSV, its list goes to standard error.
+  claim if succeeds {
+    any make_plan(_) returned made {
+      if made.shortfalls().is_empty() {
+        result == 0
+      } else {
+        result == 1
+          and (options.csv is none or any io.print_error(text) returned _ {
+            text == report.shortfalls_text(made).trim_end()
+          })
+      }
+    }
+  }
+
   plan = make_plan(options)
   is_short = not plan.shortfalls().is_empty()
   if options.csv is some(sheet) {

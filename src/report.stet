@@ -48,7 +48,13 @@ pub fn csv_text(plan: Plan, sheet: Sheet) -> Text {
   writer.take_text()
 }
 
-pub fn shortfalls_text(plan: Plan) -> Text {
+pub fn shortfalls_text(plan: Plan) -> Text { shortfalls_table(plan).section("Short half hours") }
+
+fn shortfalls_table(plan: Plan) -> Table {
+  // Below the header, each short half hour has a row, and there are no others.
+  claim result.rows.size == 1 + plan.shortfalls().size
+  claim every i, short in plan.shortfalls() { result.rows[i + 1] == shortfall_row(short) }
+
   var table = Table([
     ("Date", :left),
     ("Time", :left),
@@ -56,11 +62,12 @@ pub fn shortfalls_text(plan: Plan) -> Text {
     ("Cover", :right),
     ("Short", :right),
   ])
-  for short in plan.shortfalls() {
-    table.rows.push(when(short.start) + counts(short) + ["{short.needed - short.cover}"])
-  }
+  for short in plan.shortfalls() { table.rows.push(shortfall_row(short)) }
+  table
+}
 
-  table.section("Short half hours")
+fn shortfall_row(short: Staffing) -> List<Text> {
+  when(short.start) + counts(short) + ["{short.needed - short.cover}"]
 }
 
 fn roster_table(plan: Plan) -> Table {
