@@ -1,11 +1,15 @@
 #!/usr/bin/env python3
 # Runs the built program on a month of a line that never closes, and on a day of the largest load.
 # It checks what's printed by other means: the roster against the policy, cover minute by minute,
-# and the need by integration.
+# and each need and prediction against reference.py.
 import collections, csv, datetime, io, json, math, os, subprocess
+import reference
 
 FIRST_DAY = datetime.datetime(2027, 1, 11)
 DAYS = ["mon", "tue", "wed", "thu", "fri", "sat", "sun"]
+
+# A row of the forecast. An average that's blank is the policy's.
+Row = collections.namedtuple("Row", "calls handle patience", defaults=["", ""])
 
 
 def minutes(time):
@@ -22,11 +26,12 @@ def times_in(window):
     return range(minutes(ends[0]), minutes(ends[-1]) + 1, 30)
 
 
-def write_inputs(calls, policy):
+def write_inputs(forecast, policy):
     with open("forecast.csv", "w") as out:
-        out.write("date,time,calls\n")
-        for slot, count in enumerate(calls):
-            out.write(f"{FIRST_DAY + datetime.timedelta(minutes=30 * slot):%Y-%m-%d,%H:%M},{count}\n")
+        out.write("date,time,calls,handle_seconds,patience_seconds\n")
+        for slot, row in enumerate(forecast):
+            start = FIRST_DAY + datetime.timedelta(minutes=30 * slot)
+            out.write(f"{start:%Y-%m-%d,%H:%M},{row.calls},{row.handle},{row.patience}\n")
     with open("policy.json", "w") as out:
         json.dump(policy, out)
 
@@ -79,31 +84,39 @@ def agents_by_minute(roster):
     return agents
 
 
-def answered_in_time(calls, handle, patience, agents):
-    """Integrates the density of the wait that a caller would have if they never gave up."""
-    if agents == 0:
-        return 0
-    rate = calls / 1800
-    free = 1
-    for busy in range(1, agents):
-        free = 1 + free * busy / (rate * handle)
+def check_model(printed, row, policy):
+    """Checks a row of the waits: its need exactly, and its prediction to the last printed digit."""
+    needed, cover = int(printed["Needed"]), int(printed["Cover"])
+    in_time, give_up, wait = printed["In time %"], printed["Give up %"], printed["Wait s"]
+    assert float(printed["Calls"]) == row.calls, printed
+    if row.calls == 0:
+        assert (needed, in_time, give_up, wait) == (0, "", "", ""), printed
+        return
 
-    def density(wait):
-        return rate * math.exp(-rate * patience * math.expm1(-wait / patience) - agents * wait / handle)
+    def predict(agents):
+        handle = row.handle or policy["handle_seconds"]
+        patience = row.patience or policy["patience_seconds"]
+        return reference.predict(row.calls, handle, patience, agents, policy["target"]["within_seconds"])
 
-    def simpson(function, end, steps):
-        weights = [1] + [4, 2] * (steps // 2 - 1) + [4, 1]
-        return sum(w * function(end * i / steps) for i, w in enumerate(weights)) * end / steps / 3
+    percent = policy["target"]["percent"]
+    assert predict(needed - 1).in_time < percent / 100 <= predict(needed).in_time, printed
+    assert (cover < needed) == (float(in_time) < percent), printed
 
-    in_time = simpson(lambda wait: density(wait) * math.exp(-wait / patience), 20, 40)
-    return (free + in_time) / (free + simpson(density, 5000, 5000))
+    # Beyond the rounding of what's printed, allow only the error that README.md states.
+    expected, error = predict(cover), 1e-7
+    assert -error <= expected.in_time - float(in_time) / 100 <= 0.0001 + error, (printed, expected)
+    assert abs(expected.give_up - float(give_up) / 100) <= 0.00005 + error, (printed, expected)
+    if cover == 0:
+        assert wait == "", printed
+    else:
+        assert abs(expected.wait - float(wait)) <= 0.05 + error * expected.wait, (printed, expected)
 
 
-def audit(calls, policy):
-    """Checks the roster, its cover and the list of short half hours, and returns the waits and that list."""
-    write_inputs(calls, policy)
+def audit(forecast, policy):
+    """Checks all that's printed, and returns the waits and the list of short half hours."""
+    write_inputs(forecast, policy)
     (roster, listing), (waits, same_listing) = run("roster"), run("waits")
-    assert listing == same_listing and len(waits) == len(calls)
+    assert listing == same_listing and len(waits) == len(forecast)
     check_permitted(roster, policy["shifts"])
     agents = agents_by_minute(roster)
     short = []
@@ -111,7 +124,7 @@ def audit(calls, policy):
         needed, cover = int(row["Needed"]), int(row["Cover"])
         assert minute(row["Date"], row["Time"]) == 30 * slot, row
         assert cover == min(agents[30 * slot + offset] for offset in range(30)), row
-        assert (cover < needed) == (float(row["In time %"]) < 80), row
+        check_model(row, forecast[slot], policy)
         if cover < needed:
             short.append([row["Date"], row["Time"], str(needed), str(cover), str(needed - cover)])
     assert [line.split() for line in listing.splitlines()[2:]] == short
@@ -131,13 +144,15 @@ def round_the_clock(handle, patience, limit):
     }
 
 
-month = [round((200 + 190 * math.sin(slot * math.tau / 48)) * (1 - slot // 48 % 7 / 10), 1)
+month = [Row(round((200 + 190 * math.sin(slot * math.tau / 48)) * (1 - slot // 48 % 7 / 10), 1))
          for slot in range(31 * 48)]
+
+# After the first week, some rows have their own handling time, their own patience, or both.
+for slot in range(7 * 48, len(month)):
+    month[slot] = month[slot]._replace(handle=["", 150, 312.5][slot % 3], patience=["", 20, "", 600][slot % 4])
+
 waits, short = audit(month, round_the_clock(240, 90, 45))
 assert 0 < len(short) < len(month) / 2
-for calls, row in list(zip(month, waits))[:7 * 48]:
-    needed = int(row["Needed"])
-    assert answered_in_time(calls, 240, 90, needed - 1) < 0.8 <= answered_in_time(calls, 240, 90, needed), row
 
-waits, short = audit([100_000] * 48, round_the_clock(86_400, 86_400, 100_000_000))
+waits, short = audit([Row(100_000)] * 48, round_the_clock(86_400, 86_400, 100_000_000))
 assert not short and all(4_800_000 < int(row["Needed"]) < 4_801_000 for row in waits)
