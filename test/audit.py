@@ -1,8 +1,8 @@
 #!/usr/bin/env python3
-# Runs the built program on a month of a line that never closes, and on a day of the largest load.
-# It checks what's printed by other means: the roster against the policy, cover minute by minute,
-# and each need and prediction against reference.py.
-import collections, csv, datetime, io, json, math, os, subprocess
+# Runs the built program on a month of a line that never closes, on a day of the largest load, and on
+# generated lines. It checks what's printed by other means: the roster against the policy, cover
+# minute by minute, and each need and prediction against reference.py.
+import collections, csv, datetime, io, json, math, os, random, subprocess
 import reference
 
 FIRST_DAY = datetime.datetime(2027, 1, 11)
@@ -36,9 +36,13 @@ def write_inputs(forecast, policy):
         json.dump(policy, out)
 
 
-def run(sheet):
-    command = [os.environ["PROGRAM"], "forecast.csv", "policy.json", "--csv", sheet]
-    done = subprocess.run(command, capture_output=True, text=True)
+def run(*options):
+    command = [os.environ["PROGRAM"], "forecast.csv", "policy.json", *options]
+    return subprocess.run(command, capture_output=True, text=True)
+
+
+def sheet(name):
+    done = run("--csv", name)
     assert done.returncode == (1 if done.stderr else 0), done.stderr
     return list(csv.DictReader(io.StringIO(done.stdout))), done.stderr
 
@@ -113,9 +117,9 @@ def check_model(printed, row, policy):
 
 
 def audit(forecast, policy):
-    """Checks all that's printed, and returns the waits and the list of short half hours."""
+    """Checks both CSV tables and the list of short half hours, and returns all three."""
     write_inputs(forecast, policy)
-    (roster, listing), (waits, same_listing) = run("roster"), run("waits")
+    (roster, listing), (waits, same_listing) = sheet("roster"), sheet("waits")
     assert listing == same_listing and len(waits) == len(forecast)
     check_permitted(roster, policy["shifts"])
     agents = agents_by_minute(roster)
@@ -128,7 +132,70 @@ def audit(forecast, policy):
         if cover < needed:
             short.append([row["Date"], row["Time"], str(needed), str(cover), str(needed - cover)])
     assert [line.split() for line in listing.splitlines()[2:]] == short
-    return waits, short
+    return roster, waits, short
+
+
+def check_report(target, roster, waits, short):
+    """Checks that the full report has just the tables that were audited, and their totals."""
+    def section(title, rows):
+        if not rows:
+            return [f"{title}: none"]
+        return [title, " ".join(rows[0])] + [" ".join(row.values()) for row in rows]
+
+    shortfalls = [dict(zip(["Date", "Time", "Needed", "Cover", "Short"], row)) for row in short]
+    agents = sum(int(duty["Agents"]) for duty in roster)
+    rostered = sum(int(duty["Agents"]) * len(hours(duty)) for duty in roster) / 60
+    needed = sum(int(row["Needed"]) for row in waits) / 2
+    missing = sum(int(row["Short"]) for row in shortfalls) / 2
+    expected = [
+        f"Target: {target['percent']}% of calls answered within {target['within_seconds']} seconds",
+        *section("Roster", roster),
+        *section("Predicted waits", waits),
+        *section("Short half hours", shortfalls),
+        f"Shifts: {agents}. Agent hours: {rostered:.10g} rostered, {needed:.10g} needed, {missing:.10g} short.",
+    ]
+
+    done = run()
+    assert (done.returncode, done.stderr) == (1 if short else 0, ""), done
+    assert [line.split() for line in done.stdout.splitlines() if line] == [line.split() for line in expected], done
+
+
+def random_shift(rng, name):
+    def clock(*slots):
+        return "-".join(f"{slot // 2}:{slot % 2 * 30:02}" for slot in sorted(slots))
+
+    length = rng.choice([1, 3, 8, 12, 17, 24, 48])
+    starts = [clock(*rng.choices(range(48), k=rng.randint(1, 2))) for _ in range(rng.randint(1, 3))]
+    shift = {"name": name, "length": clock(length), "starts": starts, "breaks": []}
+    if rng.random() < 0.5:
+        shift["days"] = rng.sample(DAYS, rng.randint(0, 6))
+    if rng.random() < 0.6:
+        shift["max_per_day"] = rng.choice([0, 1, 5, 20, 60])
+
+    free_from = 0
+    for _ in range(rng.randint(0, 3)):
+        first = free_from + rng.randint(0, 4)
+        last, rest = first + rng.randint(0, 3), rng.choice([1, 15, 30, 31, 60])
+        free_from = last + math.ceil(rest / 30)
+        if free_from <= length:
+            shift["breaks"].append({"minutes": rest, "after": clock(first, last)})
+    return shift
+
+
+def random_line(rng):
+    """Returns a forecast of up to a week, and a policy."""
+    def seconds(low, high):
+        return round(low * (high / low) ** rng.random(), 2)
+
+    def row():
+        calls = round(rng.uniform(0, rng.choice([0, 3, 50, 400])), 1)
+        return Row(calls, rng.choice(["", seconds(10, 1200)]), rng.choice(["", seconds(1, 5000)]))
+
+    return rng.choices([row() for _ in range(8)], k=rng.choice([1, 20, 60, 7 * 48])), {
+        "target": {"percent": rng.choice([0.01, 50, 80, 92.5, 99.99]), "within_seconds": rng.choice([0, 7.5, 20, 300])},
+        "handle_seconds": seconds(10, 1200), "patience_seconds": seconds(1, 5000),
+        "shifts": [random_shift(rng, name) for name in "ABCD"[:rng.randint(1, 4)]],
+    }
 
 
 def round_the_clock(handle, patience, limit):
@@ -151,8 +218,13 @@ month = [Row(round((200 + 190 * math.sin(slot * math.tau / 48)) * (1 - slot // 4
 for slot in range(7 * 48, len(month)):
     month[slot] = month[slot]._replace(handle=["", 150, 312.5][slot % 3], patience=["", 20, "", 600][slot % 4])
 
-waits, short = audit(month, round_the_clock(240, 90, 45))
+roster, waits, short = audit(month, round_the_clock(240, 90, 45))
 assert 0 < len(short) < len(month) / 2
 
-waits, short = audit([Row(100_000)] * 48, round_the_clock(86_400, 86_400, 100_000_000))
+roster, waits, short = audit([Row(100_000)] * 48, round_the_clock(86_400, 86_400, 100_000_000))
 assert not short and all(4_800_000 < int(row["Needed"]) < 4_801_000 for row in waits)
+
+for seed in range(40):
+    print("line", seed)
+    forecast, policy = random_line(random.Random(seed))
+    check_report(policy["target"], *audit(forecast, policy))
