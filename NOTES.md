@@ -25,6 +25,8 @@
   model's rounding could change an answer. The target's wait is 0 to 86,400 seconds.
 - The target is above 0% and below 100%, with up to two decimal places.
 - "In time %" is rounded down, so a half hour that misses the target never looks as if it met it.
+- Agents who could reach the target only by never being idle miss it. So 80% of calls that would
+  keep 2,000 agents busy needs at least 1,601, and 1,600 show as 79.99% at best.
 - A half hour with no calls needs no agents, and one with any calls needs at least one.
 - The forecast's rows may be in any order. One that's repeated is refused, and so is a gap between
   two rows of the same date. Other half hours that aren't listed are closed.

@@ -108,3 +108,13 @@ test "the need is never less than it takes to talk to the target's share of call
 }
 
 expect percent_reached(0.799999) == 79.99 and percent_reached(1.0) == 100
+
+// With a long wait allowed, nearly all who are answered are in time. Then 1,600 agents on a load of
+// 2,000 fall short of 80% by less than a float can show.
+test "agents who could only reach the target by never being idle aren't enough" {
+  load = each(500, 1000, 2000, 2500, 20_000)
+  percent = each(20, 50, 80)
+  traffic = Traffic { calls: F64(3 * load), handle_seconds: 600.0, patience_seconds: 600.0 }
+  target = Target { percent: Hundredths.units(100 * percent), within_seconds: 3600.0 }
+  expect agents_needed(traffic, target) == load * percent / 100 + 1
+}

@@ -108,7 +108,12 @@ pub fn answered_in_time(traffic: Traffic, agents: Size, within_seconds: Wait) ->
   line = Line(traffic, agents)
 
   // If almost nobody is answered in time, rounding can take this difference just below 0.
-  max(line.answered() - line.answered_after(within_seconds), 0.0) / line.total()
+  share = max(line.answered() - line.answered_after(within_seconds), 0.0) / line.total()
+
+  // Agents are sometimes idle, so they answer less than they have time for. On a swamped line the
+  // gap is lost in rounding, and a round target can equal that limit, so keep the share below it.
+  limit = F64(agents) / traffic.load() * (1.0 - 1e-14)
+  if share > limit { limit } else { share }
 }
 
 // Returns none if there are no calls to predict.
