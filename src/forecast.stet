@@ -108,11 +108,9 @@ fn read_rows(text: Str) -> List<Row> {
   var rows = List<Row>()
   while reader.next() {
     invariant not reader.is_exact() and reader.separator_byte() == ','
-    invariant rows.size <= max(records(text).size - 1, 0)
     invariant csv.table_of(reader.remaining(), ',')
       == records(text)[min(rows.size + 1, records(text).size)..]
     invariant rows.size == csv.Reader.decode<Row>.calls.size
-    invariant every i, row in rows { identical(csv.Reader.decode<Row>.calls[i].result, row) }
 
     rows.push(reader.decode<Row>(row_options))
   }

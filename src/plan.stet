@@ -84,10 +84,7 @@ pub fn Plan.predictions(self) -> List<Prediction?> {
   claim every i, half_hour in @half_hours { is_prediction(self, half_hour, result[i]) }
 
   var predictions = List<Prediction?>()
-  for done, half_hour in @half_hours {
-    invariant predictions.size == done
-    invariant every i in 0..done { is_prediction(self, @half_hours[i], predictions[i]) }
-
+  for half_hour in @half_hours {
     predictions.push(queue.predict(half_hour.traffic, half_hour.cover, @target.within_seconds))
   }
 

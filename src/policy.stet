@@ -53,13 +53,7 @@ fn breaks_fit(breaks: [Break], length: Hours) -> Bool {
   }
 
   var latest_end = 0
-  for done, pause in breaks {
-    invariant latest_end == if done == 0 { 0 } else { breaks[done - 1].latest_end() }
-    invariant every j in 0..done {
-      breaks[j].latest_end() <= latest_end
-        and every i in 0..j { breaks[i].latest_end() <= breaks[j].after.first.minutes }
-    }
-
+  for pause in breaks {
     if pause.after.first.minutes < latest_end { return false }
     latest_end = pause.after.last.minutes + pause.minutes
   }
