@@ -64,21 +64,31 @@ few hundred agents, a week takes about a second, and a year that never closes un
 
 ## What's proved, and what isn't
 **Proved,** for every run that finishes:
-- The search for a requirement returns a number of agents that the model said meets the target, and
-  the model said that one fewer doesn't, unless the number is 0.
-- A half hour's cover is exactly the agents who are on shift, and not on a break, for every minute
-  of it. So at no minute are fewer on the phones than were counted.
-- The plan has every half hour that was read from the forecast, and its list of short ones is
-  exactly those whose cover is less than their stated need.
 
-**Checked on every run:** the roster has only permitted shifts, with their breaks, within their
-limits. That check is itself only tested.
+| What's proved | Where the proof stops |
+|-|-|
+| The plan is made from the two files that you named, and only if both were accepted | Reading the policy's JSON is only tested |
+| Each row of the forecast becomes exactly one half hour, with its own time, calls and averages, or the policy's where it has none. They're in order, with no repeat, and no gap inside a day | Reading a cell as a date, a time or a number is only tested, and so is that a good file is accepted |
+| Each half hour of the plan has its own row's traffic. For that traffic and the policy's target, the model said that its stated need is enough, and that one fewer isn't, unless the need is 0 | The model's numbers are only tested, and so is that still fewer agents would miss too |
+| A half hour's cover is exactly the agents who are on shift, and not on a break, for every minute of it. So at no minute are fewer on the phones than were counted | Printing the roster is only tested |
+| Each half hour's prediction is what the model gave for its traffic, that cover and the target's wait | The model's numbers, and printing them, are only tested |
+| The table of short half hours has a row for each whose cover is less than its need, and no other. A run that prints its output exits with 1 if there are any, and with 0 if not | The text of a row, and the table's place in the report, are only tested |
+
+**Checked on every run:** the roster has only permitted shifts, on their days and at their starts,
+with their lengths and breaks, and within their limits. If it didn't, the command would panic and
+print no roster. The check is proved to accept exactly those rosters, and that in them no break
+overlaps another or falls outside its shift. That the search always passes it is only tested.
 
 **Only tested:**
-- The model's numbers. They agree with a simulation of the calls, and with a high-precision
-  reference to 9 places, or to one part in ten million at the ends of the permitted ranges.
-- That more agents never do worse, which is why no smaller number meets the target either, and that
-  each half hour is given its own requirement.
+- The model's numbers, which rest on the C library. They agree with a simulation of the calls, and
+  with a high-precision reference to 9 places, or to one part in ten million at the ends of the
+  permitted ranges. A share that's nearer than that to the target could be judged wrongly.
+- That more agents never do worse, which is why a need is the smallest. Every number of agents up to
+  the highest target's need is tried on generated lines that would keep up to 200 busy, and on four
+  with 2,000 to 100,000 calls. On generated lines of any size, a sample on each side of the need is.
 - How good the roster is: nobody on it is spare, no further permitted shift would help a short half
   hour, and on tiny lines it's compared with every possible roster.
-- Reading the files, and printing. test/audit.py recounts a printed month minute by minute.
+- Reading the files, and printing. test/audit.py, which needs python3, runs the built command on a
+  month, on the largest load and on 40 generated lines. It compares the printed roster with the
+  policy, recounts its cover minute by minute, and compares every need, share and wait with
+  test/reference.py, which works them out by integration.
