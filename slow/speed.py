@@ -51,4 +51,16 @@ def is_quick(rng, days, peak_calls, shifts):
     return seconds <= allowed
 
 
+def random_month_is_quick(rng):
+    """A month with two to four kinds of shift, and up to a few hundred agents on the phones."""
+    kinds = [("4:00", 0), ("4:30", 1), ("6:00", 2), ("8:00", 3), ("8:30", 3), ("10:00", 3)]
+    shifts = [shift(*kind) for kind in rng.sample(kinds, rng.randint(2, 4))]
+    peak_calls = rng.choice([100, 500, 2000])
+    if rng.random() < 0.5:
+        for each in shifts:
+            each["max_per_day"] = round(peak_calls * rng.uniform(0.2, 0.4) / len(shifts))
+    return is_quick(rng, 28, peak_calls, shifts)
+
+
+assert all([random_month_is_quick(random.Random(seed)) for seed in range(12)])
 assert is_quick(random.Random(0), 365, 2000, [shift("8:30", 3), shift("4:00", 1), shift("8:00", 3)])
