@@ -60,7 +60,7 @@ Shifts are fitted by a linear program for each day, which is rounded to whole ag
 improved by moving them. It aims for the fewest missing agent half hours, then an even spread of any
 shortage, and then the fewest hours. It comes close, but may miss the best: when the limits leave no
 slack, it can leave a half hour short that another roster would cover. With a few kinds of shift and a
-few hundred agents, a week takes about a second, and a year that never closes under a minute.
+few hundred agents, a week takes about a second, and a year that never closes about a minute.
 
 ## What's proved, and what isn't
 **Proved,** for every run that finishes:
@@ -92,3 +92,4 @@ overlaps another or falls outside its shift. That the search always passes it is
   month, on the largest load and on 40 generated lines. It compares the printed roster with the
   policy, recounts its cover minute by minute, and compares every need, share and wait with
   test/reference.py, which works them out by integration.
+- How fast it is. slow/speed.py times a year and twelve generated months, and is run by hand.

@@ -3,7 +3,7 @@
 import ./day_plan { DayPlan }
 import ./patterns { Pattern, Worth, slots_per_day }
 import ./policy { Shift }
-import ./simplex { Column, Row }
+import ./simplex { Column, Row, Solution }
 
 // What a missing agent costs in one slot, where a rostered agent costs 1.
 const missing_cost = 10_000.0
@@ -14,59 +14,86 @@ const slight = 1e-3
 // How many ways of rounding up to compare.
 const max_trials = 6
 
-// The cheapest way to cover what's still lacking. It lists today's patterns, most used first.
-data Fractions { cost: F64, shares: List<Share> }
+// The cheapest way to cover what's still lacking. Only today's columns are labeled.
+type Fractions { problem: Problem, solution: Solution<Pattern?> }
 
-data Share { pattern: Pattern, agents: F64 }
+data Share { pattern: Pattern, agents: F64, place: Int }
 
 // Adds shifts to `today`. Tomorrow's are planned along with them, and then dropped, so that a night
 // shift isn't used for what a morning shift would do better.
 pub fn fill(edit today: DayPlan, shifts: [Shift], tomorrow: DayPlan?) {
-  var fractions = solve(today, shifts, tomorrow)
-  while not fractions.shares.is_empty() {
-    if fractions.shares[0].whole_agents() == 0 {
-      fractions = round_one_up(edit today, shifts, tomorrow, fractions)
+  var problem = Problem {}
+  problem.add_slots(today)
+  problem.add_openings(today, shifts, is_today: true)
+  if tomorrow is some(day) { problem.add_openings(day, shifts, is_today: false) }
+
+  var fractions = Fractions(problem, shifts)
+  loop {
+    // The fractions keep to each limit, but only as nearly as floats can.
+    shares = fractions.shares().filter(share => today.room(shifts, share.pattern.shift) != 0)
+    largest = shares.first() else return
+    var agents = largest.agents.floor().to_int() else panic("a share is finite")
+    if today.room(shifts, largest.pattern.shift) is some(room) { agents = min(agents, room) }
+
+    if agents > 0 {
+      fractions.commit(shifts, largest, agents)
+      today.add(shifts, largest.pattern, agents)
     } else {
-      round_all_down(edit today, shifts, fractions)
-      fractions = solve(today, shifts, tomorrow)
+      today.add(shifts, fractions.round_one_up(shifts, shares.first_items(max_trials)), 1)
     }
   }
 }
 
-fn Share.whole_agents(self) -> Int {
-  (@agents + slight).floor().to_int() else panic("a share is finite")
+fn Fractions.new(take problem: Problem, shifts: [Shift]) -> Fractions {
+  solution = simplex.minimize(problem.rows, prices => problem.best_columns(shifts, prices))
+  Fractions { problem, solution }
 }
 
-fn round_all_down(edit today: DayPlan, shifts: [Shift], fractions: Fractions) {
-  for share in fractions.shares {
-    // The fractions keep to each limit, but only as nearly as floats can.
-    var agents = share.whole_agents()
-    if today.room(shifts, share.pattern.shift) is some(room) { agents = min(agents, room) }
-    if agents > 0 { today.add(shifts, share.pattern, agents) }
+// Lists today's patterns, most used first.
+fn Fractions.shares(self) -> List<Share> {
+  var shares = List<Share>()
+  for use in @solution.uses() {
+    if use.label is some(pattern) and use.amount > slight {
+      shares.push(Share { pattern, agents: use.amount, place: use.place })
+    }
   }
+
+  shares.sort_by(share => -share.agents)
+  shares
 }
 
-// Adds the one agent that leaves the rest cheapest to cover, and returns the fractions for the
-// rest.
-fn round_one_up(
-  edit today: DayPlan,
+fn Fractions.commit(
+  edit self,
   shifts: [Shift],
-  tomorrow: DayPlan?,
-  fractions: Fractions,
-) -> Fractions {
-  var trials = List<(F64, Pattern, Fractions)>()
-  for share in fractions.shares.first_items(max_trials) {
-    var trial = copy today
-    trial.add(shifts, share.pattern, 1)
-    rest = solve(trial, shifts, tomorrow)
-    cost = rest.cost + F64(share.pattern.cost(shifts))
-    trials.push((cost, share.pattern, rest))
-    if cost <= fractions.cost + slight { break }  // No other can do better.
+  share: Share,
+  agents: Int,
+  too_costly: F64 = F64.infinity(),
+) {
+  @solution.commit(
+    share.place,
+    F64(agents),
+    too_costly,
+    prices => @problem.best_columns(shifts, prices),
+  )
+}
+
+// Commits one agent to whichever share leaves the rest cheapest to cover, and returns its pattern.
+fn Fractions.round_one_up(edit self, shifts: [Shift], shares: [Share]) -> Pattern {
+  var best: (Pattern, Fractions)? = none, best_cost = F64.infinity()
+  for share in shares {
+    var trial = copy self
+    trial.commit(shifts, share, 1, too_costly: best_cost)
+    if trial.solution.cost < best_cost {
+      best_cost = trial.solution.cost
+      best = (share.pattern, trial)
+    }
+
+    if best_cost <= @solution.cost + slight { break }  // No other can do better.
   }
 
-  (_, pattern, rest) = trials.min_by(trial => trial.0) else panic("there's a share to try")
-  today.add(shifts, pattern, 1)
-  rest
+  (pattern, rest) = best else panic("there's a share to try")
+  self = rest
+  pattern
 }
 
 // There's a row for each slot of today and tomorrow that lacks agents, and one for each limit.
@@ -74,26 +101,6 @@ type Problem { rows: List<Row> = [], row_of_slot: List<Int?> = [], openings: Lis
 
 // A shift that has room for more agents.
 data Opening { shift: Size, is_today: Bool, limit_row: Int? }
-
-fn solve(today: DayPlan, shifts: [Shift], tomorrow: DayPlan?) -> Fractions {
-  var problem = Problem {}
-  problem.add_slots(today)
-  problem.add_openings(today, shifts, is_today: true)
-  if tomorrow is some(day) { problem.add_openings(day, shifts, is_today: false) }
-
-  solution = simplex.minimize(
-    problem.rows,
-    prices => problem.openings.map(opening => problem.best_column(opening, shifts, prices)),
-  )
-
-  var shares = List<Share>()
-  for (label, agents) in solution.amounts {
-    if label is some(pattern) and agents > slight { shares.push(Share { pattern, agents }) }
-  }
-
-  shares.sort_by(share => -share.agents)
-  Fractions { cost: solution.cost, shares }
-}
 
 fn Problem.add_slots(edit self, today: DayPlan) {
   for demand in today.demand {
@@ -119,7 +126,10 @@ fn Problem.add_row(edit self, row: Row) -> Int {
   @rows.size - 1
 }
 
-// Only today's columns are labeled with their patterns.
+fn Problem.best_columns(self, shifts: [Shift], prices: [F64]) -> List<Column<Pattern?>> {
+  @openings.map(opening => @best_column(opening, shifts, prices))
+}
+
 fn Problem.best_column(self, opening: Opening, shifts: [Shift], prices: [F64]) -> Column<Pattern?> {
   first_slot = if opening.is_today { 0 } else { slots_per_day }
   row_of_slot = @row_of_slot[first_slot..]

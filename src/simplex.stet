@@ -6,7 +6,8 @@ pub data Row { amount: Int, cost_under: F64, may_be_over: Bool }
 
 pub data Column<T> { label: T, cost: F64, rows: List<Int> }
 
-pub data Solution<T> { cost: F64, amounts: List<(T, F64)> }
+// How much of a column is used. `place` is where it is in the solution, until that next changes.
+pub data Use<T> { label: T, amount: F64, place: Int }
 
 // Anything smaller than this is taken for a rounding error.
 const tolerance = 1e-6
@@ -15,12 +16,19 @@ const tolerance = 1e-6
 // it usually takes, and its answer then keeps to the rows but may not be the cheapest.
 const max_steps_per_row = 200
 
-type Basis<T> {
-  labels: List<T?>,  // This is none for a variable that holds what a row is under or over.
+// The fine on a debt begins below the cost of any column, and ends far above that of any row.
+const first_fine = 0.1
+const max_doublings = 30
+
+// A way to meet the rows, which uses as many variables as there are rows.
+pub type Solution<T: Copy + Owned> {
+  rows: List<Row>,
+  labels: List<T?>,  // This is none for a debt, and for what a row is under or over.
   values: List<F64>,
   inverse: List<List<F64>>,
   prices: List<F64>,
-  cost: F64,
+  debt: Int? = none,  // The place of the debt that `commit` is paying off.
+  pub readonly cost: F64,
 }
 
 // `candidates` is given the price of each row. It returns columns, which have to include the one
@@ -29,29 +37,70 @@ pub fn minimize<T: Copy + Owned>(
   rows: [Row],
   candidates: fn([F64]) -> List<Column<T>>,
 ) -> Solution<T> {
-  var basis = first_basis<T>(rows)
-  for _ in 0..max_steps_per_row * rows.size {
-    if basis.enter_slack(rows) { continue }
-    columns = candidates(basis.prices)
-    column = columns.max_by(each => basis.saving(each)) else break
-    saving = basis.saving(column)
-    if saving <= tolerance or not basis.enter(column.label, column.rows, 1.0, saving) { break }
+  var solution = first_solution<T>(rows)
+  solution.improve(candidates)
+  solution
+}
+
+// Lists the columns in use, apart from what's been committed.
+pub fn Solution.uses(self) -> List<Use<T>> {
+  var uses = List<Use<T>>()
+  for place, label in @labels {
+    if label is some(used) {
+      uses.push(Use { label: used, amount: @values[place], place })
+    }
   }
 
-  var amounts = List<(T, F64)>()
-  for i, label in basis.labels {
-    if label is some(used) { amounts.push((used, basis.values[i])) }
-  }
+  uses
+}
 
-  Solution { cost: basis.cost, amounts }
+// Uses this much of the column at `place` for good, and finds the cheapest way to meet the rest,
+// which takes far fewer steps than starting again. The cost includes all that's been committed.
+// Once it's sure to reach `too_costly`, this stops, and leaves a solution that's only fit to drop.
+pub fn Solution.commit(
+  edit self,
+  place: Int,
+  amount: F64,
+  too_costly: F64,
+  candidates: fn([F64]) -> List<Column<T>>,
+) {
+  @values[place] -= amount
+  if @values[place] >= 0.0 { return }
+
+  // The rest now uses less than none of the column. That's a debt, which is fined until it's gone.
+  // One large fine would upset the whole solution, so it's raised a little at a time.
+  @debt = place
+  @labels[place] = none
+  @values[place] = -@values[place]
+  for edit entry in @inverse[place] { entry = -entry }
+
+  var fine = first_fine
+  for _ in 0..max_doublings {
+    if @debt is none or @cost >= too_costly { break }
+    subtract(edit @prices, -fine, @inverse[place])
+    @cost += fine * @values[place]
+    @improve(candidates)
+    fine *= 2.0
+  }
+}
+
+fn Solution.improve(edit self, candidates: fn([F64]) -> List<Column<T>>) {
+  for _ in 0..max_steps_per_row * @rows.size {
+    if @enter_slack() { continue }
+    columns = candidates(@prices)
+    column = columns.max_by(each => @saving(each)) else break
+    saving = @saving(column)
+    if saving <= tolerance or not @enter(column.label, column.rows, 1.0, saving) { break }
+  }
 }
 
 // Begins with no columns. Each amount gets its own tiny addition, since ties stall the method.
-fn first_basis<T: Copy + Owned>(rows: [Row]) -> Basis<T> {
+fn first_solution<T: Copy + Owned>(rows: [Row]) -> Solution<T> {
   values = List.filled_by(rows.size, i => F64(rows[i].amount) + 1e-8 * F64(i + 2).sqrt())
   var cost = 0.0
   for i, row in rows { cost += row.cost_under * values[i] }
-  Basis {
+  Solution {
+    rows: copy rows,
     labels: List.filled(rows.size, none),
     values,
     inverse: List.filled_by(rows.size, i => List.filled_by(rows.size, j => if i == j {
@@ -64,7 +113,7 @@ fn first_basis<T: Copy + Owned>(rows: [Row]) -> Basis<T> {
   }
 }
 
-fn Basis.saving(self, column: Column<T>) -> F64 { sum_at(@prices, column.rows) - column.cost }
+fn Solution.saving(self, column: Column<T>) -> F64 { sum_at(@prices, column.rows) - column.cost }
 
 fn sum_at(numbers: [F64], places: [Int]) -> F64 {
   var sum = 0.0
@@ -73,9 +122,9 @@ fn sum_at(numbers: [F64], places: [Int]) -> F64 {
 }
 
 // Lets a row go under or over its amount, if that would save anything.
-fn Basis.enter_slack(edit self, rows: [Row]) -> Bool {
+fn Solution.enter_slack(edit self) -> Bool {
   var best = (0, 0.0), best_saving = tolerance
-  for i, row in rows {
+  for i, row in @rows {
     (sign, saving) = if row.may_be_over and @prices[i] < 0.0 {
       (-1.0, -@prices[i])
     } else {
@@ -92,7 +141,7 @@ fn Basis.enter_slack(edit self, rows: [Row]) -> Bool {
 }
 
 // Raises a variable that adds `sign` to each of these rows, until another falls to 0 and leaves.
-fn Basis.enter(edit self, take label: T?, rows: [Int], sign: F64, saving: F64) -> Bool {
+fn Solution.enter(edit self, take label: T?, rows: [Int], sign: F64, saving: F64) -> Bool {
   falls = @inverse.map(line => sign * sum_at(line, rows))
   limits = List.filled_by(falls.size, i => if falls[i] > tolerance {
     @values[i] / falls[i]
@@ -113,6 +162,7 @@ fn Basis.enter(edit self, take label: T?, rows: [Int], sign: F64, saving: F64) -
 
   subtract(edit @prices, saving, pivot_line)
   @cost -= saving * amount
+  if @debt == leaving { @debt = none }
   @labels[leaving] = label
   @values[leaving] = amount
   @inverse[leaving] = pivot_line
