@@ -172,3 +172,12 @@ test "on 243 tiny lines it misses the fewest agents, and on all but one it takes
     expect rostered_slots(duties) == fewest_slots + extra_slots
   }
 }
+
+test "Monday's spare agents free Tuesday's for a busy Wednesday" {
+  // Ten who start at 22:00 on Monday move Tuesday's three waves on to 6:00, 14:00 and 22:00. The
+  // last of those covers Wednesday until 6:00, and 29 of its own agents can do the rest.
+  shift = `{"name": "A", "length": "8:00", "starts": ["0:00-23:30"], "max_per_day": 30}`
+  agents = List.filled(48, Size(5)) + List.filled(48, Size(10)) + List.filled(44, Size(13))
+  needs = needs_from(monday("0:00"), agents)
+  expect missing(needs, propose(needs, policy_with(shift).shifts)) == 0
+}
