@@ -1,3 +1,4 @@
+import random
 import ./clock { Hours, Window }
 import ./policy { Break }
 import ./samples { monday, policy_with }
@@ -180,4 +181,57 @@ test "Monday's spare agents free Tuesday's for a busy Wednesday" {
   agents = List.filled(48, Size(5)) + List.filled(48, Size(10)) + List.filled(44, Size(13))
   needs = needs_from(monday("0:00"), agents)
   expect missing(needs, propose(needs, policy_with(shift).shifts)) == 0
+}
+
+fn any_time_shift(slots: Int, limit: Size) -> Shift {
+  length = Hours { minutes: 30 * slots }
+  Shift { name: "A", length, starts: [window(0, 47)], max_per_day: limit }
+}
+
+// Returns the need that a permitted roster just covers, so that nobody has to be missing. The
+// roster has a team on each of these starts, which are slots from Monday's midnight.
+fn needs_met_by(shift: Shift, starts: [Int], team: Size) -> Map<Int, Size> {
+  duties =
+    starts.map(start => Pattern { shift: 0, start, breaks: [] }.duty([shift], monday("0:00"), team))
+  expect roster.is_permitted(duties, [shift])
+
+  covered = List.filled_by(8 * 48, slot => roster.cover(duties, monday("0:00") + 30 * slot))
+  needs_from(monday("0:00"), covered)
+}
+
+type Waves = Int where 2 <= it <= 6
+type Weekdays = Int where 1 <= it <= 6
+type Team = Int where 1 <= it <= 1000
+
+test "a peak is covered from a day with spare agents, however many full days lie between" (
+  waves: Waves,
+  days_before_peak: Weekdays,
+  team: Team,
+  lead: u8,
+  peak: u8,
+) {
+  set_time_limit(120s)
+
+  // Each day's teams work back to back, and the first is Sunday's. That leaves one for the peak.
+  slots = 48 / waves
+  shift = any_time_shift(slots, waves * team)
+  var starts = List.filled_by(
+    (days_before_peak + 1) * waves,
+    i => i / waves * 48 + i % waves * slots - 1 - Int(lead) % slots,
+  )
+
+  starts.push(days_before_peak * 48 + Int(peak) % 48)
+  needs = needs_met_by(shift, starts, team)
+  expect missing(needs, propose(needs, [shift])) == 0
+}
+
+test "on 100 weeks that could be covered with nobody to spare, it misses at most 1 in 200" {
+  set_time_limit(120s)
+  var rng = random.new(u64(each(0..100)))
+  teams = 1 + rng.below(6)
+  team = 1 + rng.below(10)
+  shift = any_time_shift(8 + rng.below(17), teams * team)
+  starts = List.filled_by(7 * teams, i => i / teams * 48 + rng.below(48))
+  needs = needs_met_by(shift, starts, team)
+  expect 200 * missing(needs, propose(needs, [shift])) <= missing(needs, [])
 }
