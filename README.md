@@ -57,10 +57,12 @@ come from the C library's `lgamma` and `exp`, which run in a sandbox, and are su
 the largest until the remainder is negligible.
 
 Shifts are fitted by a linear program for each day, which is rounded to whole agents and then
-improved by moving them. It aims for the fewest missing agent half hours, then an even spread of any
-shortage, and then the fewest hours. It comes close, but may miss the best: when the limits leave no
-slack, it can leave a half hour short that another roster would cover. With a few kinds of shift and a
-few hundred agents, a week takes about a second, and a year that never closes about a minute.
+improved by moving them. A day with agents to spare can help a busier one later in the week, through
+the night shifts between them. The search aims for the fewest missing agent half hours, then an even
+spread of any shortage, and then the fewest hours. It comes close, but may miss the best: when the
+limits are tight, it can leave some half hours short that another roster would cover. With a few
+kinds of shift and a few hundred agents, a week takes about a second, and a year that never closes
+about a minute.
 
 ## What's proved, and what isn't
 **Proved,** for every run that finishes:
@@ -87,7 +89,8 @@ overlaps another or falls outside its shift. That the search always passes it is
   the highest target's need is tried on generated lines that would keep up to 200 busy, and on four
   with 2,000 to 100,000 calls. On generated lines of any size, a sample on each side of the need is.
 - How good the roster is: nobody on it is spare, no further permitted shift would help a short half
-  hour, and on tiny lines it's compared with every possible roster.
+  hour, and on tiny lines it's compared with every possible roster. On 100 weeks that one kind of
+  shift could just cover, it misses at most 1 in 200 of the agent hours needed.
 - Reading the files, and printing. test/audit.py, which needs python3, runs the built command on a
   month, on the largest load and on 40 generated lines. It compares the printed roster with the
   policy, recounts its cover minute by minute, and compares every need, share and wait with

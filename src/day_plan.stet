@@ -24,6 +24,8 @@ fn Demand.penalty(self, more_agents: Int) -> Int {
   missing_weight * missing + spread_weight * missing * missing / @need
 }
 
+pub fn DayPlan.lacks(self) -> List<Int> { @demand.map(demand => demand.lack) }
+
 // Adds agents to a pattern, or takes them off it if the count is negative.
 pub fn DayPlan.add(edit self, shifts: [Shift], pattern: Pattern, count: Int) {
   @agents.get_or_insert(pattern, 0) += count

@@ -3,23 +3,34 @@
 import time { Date }
 import ./clock { half_hour }
 import ./day_plan { DayPlan, Demand }
-import ./patterns { Pattern, horizon }
+import ./patterns { Pattern, horizon, slots_per_day }
 import ./policy { Shift }
 import ./roster { Duty }
 import ./rounding
 
 // The roster so far. `demand` has each half hour by its start.
-type Draft { demand: Map<Int, Demand>, agents: Map<Date, Map<Pattern, Int>> }
+type Draft {
+  demand: Map<Int, Demand>,
+  handovers: Map<Date, List<Int>>,
+  agents: Map<Date, Map<Pattern, Int>>,
+}
 
 // Returns duties in order of their starts. `needs` has the agents for each half hour, by its start.
 pub fn propose(needs: Map<Int, Size>, shifts: [Shift]) -> List<Duty> {
-  var draft = Draft { demand: Map(), agents: Map() }
+  var draft = Draft { demand: Map(), handovers: Map(), agents: Map() }
   for start, need in needs { draft.demand[start] = Demand { need, lack: need } }
   dates = start_dates(needs)
 
+  for date in reverse dates {
+    yesterday = date.plus_days(-1) else continue
+    next = draft.handover(date.plus_days(1))
+    draft.handovers[date] = rounding.handover(draft.day(yesterday), draft.day(date), shifts, next)
+  }
+
   for date in dates {
     var day = draft.day(date)
-    rounding.fill(edit day, shifts, date.plus_days(1).map(tomorrow => draft.day(tomorrow)))
+    tomorrow = date.plus_days(1).map(next => draft.day(next))
+    rounding.fill(edit day, shifts, tomorrow, draft.handover(date.plus_days(2)))
     draft.keep(day)
   }
 
@@ -56,6 +67,12 @@ fn Draft.day(self, date: Date) -> DayPlan {
     agents: @agents.get(date) else Map(),
     demand: List.filled_by(horizon, slot => @demand.get(slot_start(date, slot)) else closed),
   }
+}
+
+// A day on which the line is closed hands nothing over.
+fn Draft.handover(self, date: Date?) -> List<Int> {
+  if date is some(day) and @handovers.get(day) is some(agents) { return agents }
+  List.filled(slots_per_day, 0)
 }
 
 fn Draft.keep(edit self, day: DayPlan) {
