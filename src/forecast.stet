@@ -63,7 +63,7 @@ spec fn records(text: Str) -> List<List<List<u8>>> {
 // Returns the half hours in order of time. The policy gives the averages that a row leaves out.
 pub fn parse(text: Str, policy: Policy) -> List<HalfHour> {
   claim if succeeds {
-    result.size == records(text).size - 1 and is_in_order(result)
+    result.size == records(text).size - 1 and is_in_order(result) and is_unbroken(result)
   }
 
   // Each row becomes exactly one half hour, and there are no others.
