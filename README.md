@@ -14,7 +14,7 @@ example), 2 for a mistake in the input, and 3 if the output was lost.
 
     Roster
     Date        Start  End    Shift     Agents  Breaks
-    2027-01-11  08:00  16:00  Full day       2  12:30-13:00
+    2027-01-11  08:00  16:00  Full day       1  12:30-13:00
     …
     Predicted waits
     Date        Time   Calls  Needed  Cover  In time %  Give up %  Wait s
@@ -66,15 +66,22 @@ about a minute.
 
 ## What's proved, and what isn't
 **Proved,** for every run that finishes:
+- A plan is only made if both files were accepted, and it's made from what was read in them.
+- Each row of the forecast becomes exactly one half hour, with its own time, calls and averages, or
+  the policy's where it has none. They're in order, with no repeat, and no gap between two rows of
+  the same date. A lost day, or rows lost from either end of one, aren't noticed.
+- For each half hour's own traffic, the model said that the stated need meets your target, and that
+  one agent fewer doesn't, unless the need is 0.
+- A half hour's cover is exactly the agents who are on shift, and not on a break, for every minute
+  of it. So at no minute are fewer on the phones than were counted.
+- Each half hour's prediction is what the model gave for its traffic, that cover and your target's
+  wait.
+- The table of short half hours has a row for each whose cover is less than its need, and no other.
+  A run that prints its output exits with 1 if there are any, and with 0 if not.
 
-| What's proved | Where the proof stops |
-|-|-|
-| The plan is made from the two files that you named, and only if both were accepted | Reading the policy's JSON is only tested |
-| Each row of the forecast becomes exactly one half hour, with its own time, calls and averages, or the policy's where it has none. They're in order, with no repeat, and no gap inside a day | Reading a cell as a date, a time or a number is only tested, and so is that a good file is accepted |
-| Each half hour of the plan has its own row's traffic. For that traffic and the policy's target, the model said that its stated need is enough, and that one fewer isn't, unless the need is 0 | The model's numbers are only tested, and so is that still fewer agents would miss too |
-| A half hour's cover is exactly the agents who are on shift, and not on a break, for every minute of it. So at no minute are fewer on the phones than were counted | Printing the roster is only tested |
-| Each half hour's prediction is what the model gave for its traffic, that cover and the target's wait | The model's numbers, and printing them, are only tested |
-| The table of short half hours has a row for each whose cover is less than its need, and no other. A run that prints its output exits with 1 if there are any, and with 0 if not | The text of a row, and the table's place in the report, are only tested |
+These proofs don't reach reading the files and the values in them, the model's arithmetic, or
+printing. Nor do they say that the roster is a good one: an empty roster, with every shortage
+listed, would pass them. All of that is only tested.
 
 **Checked on every run:** the roster has only permitted shifts, on their days and at their starts,
 with their lengths and breaks, and within their limits. If it didn't, the command would panic and
