@@ -7,8 +7,24 @@
   are exponential, nobody rings back, and each half hour is in its own steady state.
 - **What if a break takes only part of a half hour?** The agent doesn't count for any of it.
 - **What if the permitted shifts can't cover the need?** The roster aims for the fewest missing
-  agent half hours, even if that leaves a quiet half hour with nobody. It doesn't promise the best
-  roster there is.
+  agent half hours, even if that leaves a quiet half hour with nobody.
+- **Does the roster have to be the best there is?** We take it that it doesn't. On a line that never
+  closes, with tight limits, a few agent hours a week can be short that another roster would cover.
+  On a small line with long shifts, it can also roster a tenth more hours than it has to, or worse.
+  An exact search would rule both out, but could take very long.
+- **Is a half hour that isn't listed closed, or lost?** We take it to be closed, unless it's between
+  two rows of the same date. So a forecast that has lost its Wednesday, a 23:30 row or its last few
+  lines is accepted, and those times get no agents and no warning. The policy could give the
+  opening hours instead, and every open half hour would then need a row.
+- **Will the rosters of separate runs be joined?** We assume not: a run knows nothing of earlier
+  ones. On a line that never closes, one week's roster ends with Sunday's night shift and the next
+  week's begins with it too. Added together, they count it twice, and can pass `max_per_day`. The
+  command could instead be given the roster that's already published.
+- **Is a target of `0.8` a slip for `80`?** We take it as 0.8%, which needs almost nobody. Only the
+  full report's first line shows that. Targets below 1% could be refused instead.
+- **What about the nights when the clocks change?** Times are the line's own clock, and every day
+  has 48 half hours. So the repeated hour can't be listed twice, and a shift that spans a change is
+  really an hour longer or shorter than it's shown. The policy could name a time zone instead.
 - **Is the roster of named people?** No. It counts agents on each shift, so it knows nothing of
   anyone's weekly hours or rest between shifts.
 
@@ -36,4 +52,3 @@
   the end of the shift, even if it begins as late as it may.
 - A shift belongs to the date that it starts on. That may be the day before the forecast begins, if
   it covers the first morning.
-- Times are the line's own clock. Every day has 48 half hours, even when the clocks change.
