@@ -1,4 +1,5 @@
-// The manager's policy: the target, what a call is like, and the shifts that are permitted.
+// The manager's policy: the target, what a call is like, the shifts that are permitted, and when
+// the line is open.
 import json { Json }
 import time { Date }
 import ./clock { Hours, Window }
@@ -10,6 +11,7 @@ pub data Policy {
   handle_seconds: Seconds,
   patience_seconds: Seconds,
   shifts: Shifts,
+  open: OpeningHours? = none,
 }
 
 type Shifts = List<Shift> where has_distinct_names(it), "two shifts have the same name"
@@ -18,7 +20,7 @@ pub data Shift {
   name: Name,
   length: Length,  // This includes the breaks.
   starts: Starts,
-  days: List<Weekday> = [:mon, :tue, :wed, :thu, :fri, :sat, :sun],
+  days: List<Weekday> = every_day,
   max_per_day: Size? = none,
   breaks: List<Break> = [],
 }
@@ -28,7 +30,16 @@ pub data Shift {
 // `after` is how long after the start of the shift the break may begin.
 pub data Break { minutes: BreakMinutes, after: Window }
 
+type OpeningHours = List<Opening> where not it.is_empty(), "can't be empty"
+
+// On each of these days, the line is open from one time up to, but not including, the other.
+pub data Opening { days: List<Weekday> = every_day, from: Hours, until: Hours }
+  where from.minutes < until.minutes,
+    "from must be before until (hours that pass midnight take two entries)"
+
 pub type Weekday = mon | tue | wed | thu | fri | sat | sun
+
+const every_day: List<Weekday> = [:mon, :tue, :wed, :thu, :fri, :sat, :sun]
 
 type Name = Text where not it.is_blank(), "can't be blank"
 type Length = Hours where it.minutes > 0, "can't be 0:00"
@@ -61,9 +72,34 @@ fn breaks_fit(breaks: [Break], length: Hours) -> Bool {
   latest_end <= length.minutes
 }
 
-pub fn Shift.runs_on(self, date: Date) -> Bool { @days.has(Weekday.all[date.weekday() - 1]) }
+// Days are counted from 1970-01-01, which was a Thursday.
+pub spec fn weekday(day: Int) -> Weekday {
+  [Weekday.thu, :fri, :sat, :sun, :mon, :tue, :wed][day.floor_mod(7)]
+}
+
+fn weekday_of(date: Date) -> Weekday { Weekday.all[date.weekday() - 1] }
+
+pub fn Shift.runs_on(self, date: Date) -> Bool { @days.has(weekday_of(date)) }
 
 pub fn Shift.may_start_at(self, minutes: Int) -> Bool { @starts.any(window => window.has(minutes)) }
+
+// Some entry holds all of the half hour that begins at `start`.
+pub spec fn holds(open: [Opening], start: Int) -> Bool {
+  any entry in open {
+    entry.days.has(weekday(start.floor_div(1440)))
+      and entry.from.minutes <= start.floor_mod(1440)
+      and start.floor_mod(1440) + 30 <= entry.until.minutes
+  }
+}
+
+pub fn is_open(open: [Opening], start: Int) -> Bool {
+  claim if start % 30 == 0 { result == holds(open, start) }
+
+  proof time.date_round_trip_from_day(start.floor_div(1440))
+  day = weekday_of(clock.date_of(start))
+  minutes = start.floor_mod(clock.day)
+  open.any(entry => entry.days.has(day) and entry.from.minutes <= minutes < entry.until.minutes)
+}
 
 // A name that the format doesn't have is refused, since a misspelled "breaks" would drop them all.
 pub fn parse(source: [u8]) -> Policy {

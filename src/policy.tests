@@ -61,3 +61,43 @@ test "breaks may touch each other and the end of the shift, but not pass them" {
   expect complaint("15", "31").starts_with(`"shifts[0]": each break must end before`)
   expect complaint("60", "61").starts_with(`"shifts[0]": each break must end before`)
 }
+
+// The end of the valid policy's first line, with opening hours added.
+fn opening(entries: Str) -> Text { `20}, "open": [` + entries + "]" }
+
+test "a half hour is open if any entry holds it" {
+  entries = `
+    {"days": ["sat"], "from": "10:00", "until": "11:00"},
+    {"days": ["sat", "tue"], "from": "10:30", "until": "11:30"},
+    {"days": [], "from": "0:00", "until": "24:00"},
+    {"from": "23:30", "until": "24:00"}
+    `
+  open = parse(valid.replace("20}", opening(entries))).open else panic("it has opening hours")
+  (date, times) = each(
+    ("2027-01-11", "23:30"),
+    ("2027-01-12", "10:30 11:00 23:30"),
+    ("2027-01-16", "10:00 10:30 11:00 23:30"),
+    ("1969-12-27", "10:00 10:30 11:00 23:30"),
+  )
+
+  midnight = clock.midnight(Date.read(date) else panic("that's a date"))
+  starts = List.filled_by(48, slot => midnight + 30 * slot).filter(start => is_open(open, start))
+  expect starts.map(start => clock.time_of(start)).join(" ") == times
+  expect parse(valid).open is none
+}
+
+test "opening hours that are empty, backward or off the half hour are refused" {
+  (entries, message) = each(
+    ("", `"open": can't be empty`),
+    (`{"from": "8:00", "until": "8:00"}`, `"open[0]": from must be before until`),
+    (`{"from": "22:00", "until": "6:00"}`, `"open[0]": from must be before until`),
+    (`{"from": "24:00", "until": "24:00"}`, `"open[0]": from must be before until`),
+    (`{"from": "8:15", "until": "9:00"}`, `"open[0].from": must be on the hour or`),
+    (`{"from": "8:00", "until": "24:30"}`, `"open[0].until": must be on the hour or`),
+    (`{"from": "8:00"}`, `"open[0].until"`),
+    (`{"days": ["monday"], "from": "8:00", "until": "9:00"}`, `"open[0].days[0]": must be mon`),
+    (`{"day": ["mon"], "from": "8:00", "until": "9:00"}`, `"open[0]`),
+  )
+
+  expect complaint("20}", opening(entries)).starts_with(message)
+}

@@ -2,7 +2,7 @@
 // depends on how the roster was found.
 import time
 import ./clock { Window, half_hour }
-import ./policy { Shift, Weekday }
+import ./policy { Shift, weekday }
 
 // The minutes from one moment up to, but not including, another.
 pub data Span { start: Int, end: Int } where start < end
@@ -55,11 +55,6 @@ pub proof fn cover_is_never_overstated(duties: [Duty], start: Int, minute: Int) 
 
 spec fn is_within(minutes: Int, window: Window) -> Bool {
   minutes % 30 == 0 and window.first.minutes <= minutes <= window.last.minutes
-}
-
-// Days are counted from 1970-01-01, which was a Thursday.
-spec fn weekday(day: Int) -> Weekday {
-  [Weekday.thu, :fri, :sat, :sun, :mon, :tue, :wed][day.floor_mod(7)]
 }
 
 // The duty has one of the shift's days and starts, its length, and each of its breaks.
