@@ -110,6 +110,81 @@ test "a mistake names its file, and nothing is planned" with scenarios {
   })
 }
 
+const weekday_mornings = `
+  {"target": {"percent": 80, "within_seconds": 20}, "handle_seconds": 240, "patience_seconds": 90,
+   "shifts": [{"name": "Early", "length": "1:00", "starts": ["8:00"]}],
+   "open": [{"days": ["mon", "tue", "wed", "thu", "fri"], "from": "8:00", "until": "9:00"}]}
+  `
+
+fn run_on(forecast: Str, rules: Str, options: Str = "") -> CommandResult {
+  write_file("calls", forecast)
+  write_file("shifts", rules)
+  run_command("calls shifts {options}".trim())
+}
+
+test "a forecast that doesn't match the opening hours is refused" with scenarios {
+  (rows, message) = each(
+    (
+      "2027-01-12,08:00,22\n2027-01-12,08:30,38\n2027-01-14,08:00,22\n2027-01-14,08:30,38\n",
+      "2027-01-13 08:00 is missing (write 0 if it has no calls)",
+    ),
+    (
+      "2027-01-11,08:00,22\n2027-01-11,08:30,38\n2027-01-12,08:00,22\n",
+      "2027-01-12 08:30 is missing (write 0 if it has no calls)",
+    ),
+    (
+      "2027-01-11,08:00,22\n2027-01-11,08:30,38\n2027-01-11,09:00,4\n",
+      "2027-01-11 09:00 has calls, but the line is closed",
+    ),
+  )
+
+  with_tool(() => {
+    expect run_on("date,time,calls\n{rows}", weekday_mornings) == refusal("calls: {message}")
+  })
+}
+
+test "a closed half hour needs no row, and is printed if it has one with no calls" with scenarios {
+  forecast = """
+    date,time,calls
+    2027-01-15,08:00,22
+    2027-01-15,08:30,38
+    2027-01-15,23:30,22
+    2027-01-18,08:00,38
+    2027-01-18,08:30,61
+    2027-01-18,09:00,0
+
+    """
+  rules = weekday_mornings
+    .replace(`["8:00"]}`, `["8:00"]}, {"name": "Late", "length": "0:30", "starts": ["23:30"]}`)
+    .replace(`"9:00"}`, `"9:00"}, {"days": ["fri"], "from": "23:30", "until": "24:00"}`)
+  expected = """
+    Target: 80% of calls answered within 20 seconds
+
+    Roster
+    Date        Start  End    Shift  Agents  Breaks
+    2027-01-15  08:00  09:00  Early       7
+    2027-01-15  23:30  00:00  Late        5
+    2027-01-18  08:00  09:00  Early      10
+
+    Predicted waits
+    Date        Time   Calls  Needed  Cover  In time %  Give up %  Wait s
+    2027-01-15  08:00   22.0       5      7      98.12       0.90     0.6
+    2027-01-15  08:30   38.0       7      7      84.62       7.67     4.9
+    2027-01-15  23:30   22.0       5      5      88.32       6.27     3.6
+    2027-01-18  08:00   38.0       7     10      98.11       0.84     0.6
+    2027-01-18  08:30   61.0      10     10      82.90       7.93     5.5
+    2027-01-18  09:00    0.0       0      0
+
+    Short half hours: none
+
+    Shifts: 22. Agent hours: 19.5 rostered, 17 needed, 0 short.
+
+    """
+  with_tool(() => {
+    expect run_on(forecast, rules) == CommandResult { stdout: expected }
+  })
+}
+
 test "output that's lost is reported" with scenarios {
   with_tool(() => {
     process = start_command("calls shifts")
