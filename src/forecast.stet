@@ -2,7 +2,7 @@
 import csv
 import time { Date }
 import ./clock { Hours }
-import ./policy { Policy }
+import ./policy { Opening, Policy, holds }
 import ./queue { Calls, Seconds, Traffic }
 
 pub data HalfHour { start: Int, traffic: Traffic }
@@ -60,10 +60,40 @@ spec fn records(text: Str) -> List<List<List<u8>>> {
   csv.table_of(csv.without_bom(text, true), ',')
 }
 
+// The midnights that begin the first half hour's date, and end the last one's.
+spec fn first_midnight(half_hours: [HalfHour]) -> Int {
+  if half_hours.first() is some(first) { first.start.floor_div(1440) * 1440 } else { 0 }
+}
+
+spec fn last_midnight(half_hours: [HalfHour]) -> Int {
+  if half_hours.last() is some(last) { (last.start.floor_div(1440) + 1) * 1440 } else { 0 }
+}
+
+// A half hour begins at `start`, and it's open but has no row, or it's closed but has calls.
+spec fn is_mistake(half_hours: [HalfHour], open: [Opening], start: Int) -> Bool {
+  start % 30 == 0
+    and if holds(open, start) {
+      every half_hour in half_hours { half_hour.start != start }
+    } else {
+      any half_hour in half_hours { half_hour.start == start and half_hour.traffic.calls > 0.0 }
+    }
+}
+
 // Returns the half hours in order of time. The policy gives the averages that a row leaves out.
 pub fn parse(text: Str, policy: Policy) -> List<HalfHour> {
   claim if succeeds {
-    result.size == records(text).size - 1 and is_in_order(result) and is_unbroken(result)
+    result.size == records(text).size - 1 and result.size > 0 and is_in_order(result)
+  }
+
+  // No row was lost, as far as the policy can show.
+  claim if succeeds {
+    if policy.open is some(open) {
+      every start in first_midnight(result)..last_midnight(result) {
+        not is_mistake(result, open, start)
+      }
+    } else {
+      is_unbroken(result)
+    }
   }
 
   // Each row becomes exactly one half hour, and there are no others.

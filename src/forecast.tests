@@ -1,13 +1,14 @@
 import random
 import ./need { Target }
+import ./policy { OpeningHours, Weekday }
 
-fn parsed(text: Str) -> List<HalfHour> {
+fn parsed(text: Str, open: OpeningHours? = none) -> List<HalfHour> {
   target = Target { percent: 80, within_seconds: 20.0 }
-  parse(text, Policy { target, handle_seconds: 240.0, patience_seconds: 90.0, shifts: [] })
+  parse(text, Policy { target, handle_seconds: 240.0, patience_seconds: 90.0, shifts: [], open })
 }
 
-fn complaint(text: Str) -> Text {
-  _ = parsed(text) catch e { return "{e}" }
+fn complaint(text: Str, open: OpeningHours? = none) -> Text {
+  _ = parsed(text, open) catch e { return "{e}" }
   "accepted"
 }
 
@@ -102,4 +103,81 @@ test "each row becomes its own half hour, in whatever order the rows and columns
   text = "{order.map(column => names[column]).join(",")}\n{lines.join("\n")}"
   expect parsed(text) == expected
   expect complaint("{text}\n{lines[0]}").ends_with("is listed twice")
+}
+
+// A slot is a half hour of the two weeks from Monday 2027-01-11.
+const slot_count = 14 * 48
+
+fn slot_name(slot: Int, separator: Str) -> Text {
+  "2027-01-{11 + slot / 48}{separator}{(slot % 48 / 2).zero_pad(2)}:{slot % 2 * 3}0"
+}
+
+fn random_opening(edit rng: random.Rng) -> Opening {
+  var days = List<Weekday>()
+  for day in Weekday.all {
+    if rng.below(3) > 0 { days.push(day) }
+  }
+
+  from = if rng.below(4) == 0 { 0 } else { rng.below(48) }
+  until = if rng.below(4) == 0 { 48 } else { from + 1 + rng.below(48 - from) }
+  Opening { days, from: Hours { minutes: 30 * from }, until: Hours { minutes: 30 * until } }
+}
+
+// The rule, one slot at a time. `calls` has none for a slot that has no row.
+fn expected_complaint(calls: [Int?], is_open: [Bool]) -> Text {
+  first = calls.find_where(row => row is not none) else return "there are no half hours"
+  last = calls.find_last_where(row => row is not none) else panic("there's a first")
+  for slot in first / 48 * 48..last / 48 * 48 + 48 {
+    name = slot_name(slot, " ")
+    if is_open[slot] and calls[slot] is none {
+      return "{name} is missing (write 0 if it has no calls)"
+    }
+
+    if not is_open[slot] and calls[slot] is some(count) and count > 0 {
+      return "{name} has calls, but the line is closed"
+    }
+  }
+
+  "accepted"
+}
+
+test "with any opening hours, the earliest lost row or closed call is refused, and nothing else" {
+  var rng = random.new(each(0..500)), open = List<Opening>()
+  for _ in 0..1 + rng.below(3) { open.push(random_opening(edit rng)) }
+
+  var is_open = List.filled(slot_count, false)
+  for entry in open {
+    for day in 0..14 {
+      if not entry.days.has(Weekday.all[day % 7]) { continue }
+      for slot in entry.from.minutes / 30..entry.until.minutes / 30 {
+        is_open[48 * day + slot] = true
+      }
+    }
+  }
+
+  // Begin with a whole forecast. Then lose some runs of rows, and add some rows anywhere.
+  var calls = List<Int?>.filled(slot_count, none)
+  first_day = rng.below(7)
+  for slot in 48 * first_day..48 * (first_day + 1 + rng.below(7)) {
+    if is_open[slot] { calls[slot] = rng.below(3) }
+  }
+
+  for _ in 0..rng.below(4) {
+    slot = rng.below(slot_count)
+    match rng.below(4) {
+      0 => calls[slot] = none
+      1 => for lost in slot / 48 * 48..slot { calls[lost] = none }
+      2 => for lost in slot..min(slot + 96, slot_count) { calls[lost] = none }
+      else => calls[slot] = rng.below(2)
+    }
+  }
+
+  var lines = List<Text>()
+  for slot, row in calls {
+    if row is some(count) { lines.push("{slot_name(slot, ",")},{count}") }
+  }
+
+  rng.shuffle(edit lines)
+  text = "date,time,calls\n{lines.join("\n")}"
+  expect complaint(text, open) == expected_complaint(calls, is_open)
 }

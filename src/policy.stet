@@ -30,7 +30,7 @@ pub data Shift {
 // `after` is how long after the start of the shift the break may begin.
 pub data Break { minutes: BreakMinutes, after: Window }
 
-type OpeningHours = List<Opening> where not it.is_empty(), "can't be empty"
+pub type OpeningHours = List<Opening> where not it.is_empty(), "can't be empty"
 
 // On each of these days, the line is open from one time up to, but not including, the other.
 pub data Opening { days: List<Weekday> = every_day, from: Hours, until: Hours }
