@@ -12,10 +12,6 @@
   closes, with tight limits, a few agent hours a week can be short that another roster would cover.
   On a small line with long shifts, it can also roster a tenth more hours than it has to, or worse.
   An exact search would rule both out, but could take very long.
-- **Is a half hour that isn't listed closed, or lost?** We take it to be closed, unless it's between
-  two rows of the same date. So a forecast that has lost its Wednesday, a 23:30 row or its last few
-  lines is accepted, and those times get no agents and no warning. The policy could give the
-  opening hours instead, and every open half hour would then need a row.
 - **Will the rosters of separate runs be joined?** We assume not: a run knows nothing of earlier
   ones. On a line that never closes, one week's roster ends with Sunday's night shift and the next
   week's begins with it too. Added together, they count it twice, and can pass `max_per_day`. The
@@ -35,6 +31,8 @@
 4. The roster has only shifts that I permit, each with all its breaks, and no more than I allow.
 5. The predicted waits are the model's, for the agents who are really on the phones.
 6. A mistake in my files is refused and pointed out, and never turned into a plan.
+7. If I give my opening hours, no plan is made while an open half hour on the forecast's dates, or
+   between them, has no row.
 
 ## Other rules
 - A half hour has 0 to 100,000 calls, and the average times are 1 to 86,400 seconds. Past those, the
@@ -44,8 +42,10 @@
 - Agents who could reach the target only by never being idle miss it. So 80% of calls that would
   keep 2,000 agents busy needs at least 1,601, and 1,600 show as 79.99% at best.
 - A half hour with no calls needs no agents, and one with any calls needs at least one.
-- The forecast's rows may be in any order. One that's repeated is refused, and so is a gap between
-  two rows of the same date. Other half hours that aren't listed are closed.
+- The forecast's rows may be in any order. One that's repeated is refused, and is named in place of
+  any later half hour that's missing or closed.
+- A closed half hour's row with 0 calls is printed like any other, and its date is one of the
+  forecast's. An empty `open` is refused, and `null` is the same as leaving it out.
 - A blank `handle_seconds` or `patience_seconds` cell takes the policy's average.
 - A column or a JSON name that isn't known is refused, as are two shifts with the same name.
 - A shift is at most 24 hours. Each break has to end before the next one's earliest start, and by

@@ -33,6 +33,13 @@ CSV with a row for each half hour that the line is open, and the columns `date` 
 (08:30) and `calls`. Where a half hour differs from the policy's averages, add the columns
 `handle_seconds` or `patience_seconds`.
 
+Give the policy your opening hours, so that lost rows are noticed. Then on every date from the
+forecast's first to its last, each open half hour needs a row, with 0 calls on a holiday. A closed
+one needs no row, and can't have calls. The earliest mistake is pointed out.
+
+**Whole days lost from either end of a forecast aren't noticed. Without `open`, no lost day is,** nor
+rows lost from the start or end of a day: only a gap between two rows of one date is refused.
+
 ## The policy
 JSON, as in examples/policy.json.
 
@@ -41,6 +48,7 @@ JSON, as in examples/policy.json.
 | `target` | Answer `percent` of all calls within `within_seconds`, in each half hour |
 | `handle_seconds` | How long a call takes an agent, on average |
 | `patience_seconds` | How long a caller will wait before giving up, on average |
+| `open` | The opening hours, which may be left out: `[{"days": ["mon", "tue"], "from": "8:00", "until": "20:00"}]` |
 | `shifts` | The permitted shifts, each with the names below |
 | `name`, `length` | The length includes breaks, as in `"8:30"` |
 | `starts` | Times of day, or ranges of them: `["8:00-9:30", "13:00"]` |
@@ -49,6 +57,10 @@ JSON, as in examples/policy.json.
 | `breaks` | In order, each with its `minutes`, and how long `after` the shift's start it may begin: `[{"minutes": 30, "after": "3:00-5:00"}]` |
 
 Shifts start and end, and breaks start, on the hour or the half hour. A shift may pass midnight.
+
+In `open`, `days` is as for a shift, and both times are on the hour or the half hour. `from` is
+before `until`, which may be `24:00`, so hours that pass midnight take two entries. A half hour is
+open if any entry holds it: above, the last one starts at 19:30. Opening hours don't restrict shifts.
 
 ## How it works
 The queue is the Erlang A model: calls come at random to one line, talk time and patience are
@@ -68,8 +80,11 @@ about a minute.
 **Proved,** for every run that finishes:
 - A plan is only made if both files were accepted, and it's made from what was read in them.
 - Each row of the forecast becomes exactly one half hour, with its own time, calls and averages, or
-  the policy's where it has none. They're in order, with no repeat, and no gap between two rows of
-  the same date. A lost day, or rows lost from either end of one, aren't noticed.
+  the policy's where it has none. They're in order, with no repeat.
+- With `open`, every open half hour from the forecast's first date to its last has a row, and no
+  closed one has calls. The check refuses nothing else but a repeat, and a half hour that it names
+  as missing or closed is the earliest such mistake. Without `open`, there's no gap between two rows
+  of the same date.
 - For each half hour's own traffic, the model said that the stated need meets your target, and that
   one agent fewer doesn't, unless the need is 0.
 - A half hour's cover is exactly the agents who are on shift, and not on a break, for every minute

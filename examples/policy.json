@@ -2,6 +2,7 @@
   "target": {"percent": 80, "within_seconds": 20},
   "handle_seconds": 240,
   "patience_seconds": 90,
+  "open": [{"days": ["mon", "tue", "wed", "thu", "fri"], "from": "8:00", "until": "17:00"}],
   "shifts": [
     {
       "name": "Full day",

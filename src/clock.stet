@@ -49,6 +49,9 @@ pub fn Window.has(self, minutes: Int) -> Bool {
 
 pub fn midnight(date: Date) -> Int { date.day_number() * day }
 
+// Returns the midnight that begins a moment's date.
+pub fn midnight_before(moment: Int) -> Int { moment - moment.floor_mod(day) }
+
 pub fn date_of(moment: Int) -> Date { Date.from_day_number(moment.floor_div(day)) }
 
 pub fn time_of(moment: Int) -> Text { hours_and_minutes(moment.floor_mod(day)) }

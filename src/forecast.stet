@@ -2,7 +2,7 @@
 import csv
 import time { Date }
 import ./clock { Hours }
-import ./policy { Opening, Policy, holds }
+import ./policy { Opening, Policy, holds, is_open }
 import ./queue { Calls, Seconds, Traffic }
 
 pub data HalfHour { start: Int, traffic: Traffic }
@@ -24,7 +24,7 @@ const row_options = csv.RecordOptions {
   trim_cells: true,
 }
 
-pub type Mistake = unknown_column(Text) | empty | repeated(Int) | missing(Int)
+pub type Mistake = unknown_column(Text) | empty | repeated(Int) | missing(Int) | closed(Int)
 
 pub Mistake is Shown {
   fn text(self) -> Text {
@@ -35,6 +35,8 @@ pub Mistake is Shown {
       :repeated(start) => "{clock.date_of(start)} {clock.time_of(start)} is listed twice"
       :missing(start) =>
         "{clock.date_of(start)} {clock.time_of(start)} is missing (write 0 if it has no calls)"
+      :closed(start) =>
+        "{clock.date_of(start)} {clock.time_of(start)} has calls, but the line is closed"
     }
   }
 }
@@ -79,6 +81,10 @@ spec fn is_mistake(half_hours: [HalfHour], open: [Opening], start: Int) -> Bool 
     }
 }
 
+spec fn is_right_until(end: Int, half_hours: [HalfHour], open: [Opening]) -> Bool {
+  every start in first_midnight(half_hours)..end { not is_mistake(half_hours, open, start) }
+}
+
 // Returns the half hours in order of time. The policy gives the averages that a row leaves out.
 pub fn parse(text: Str, policy: Policy) -> List<HalfHour> {
   claim if succeeds {
@@ -88,9 +94,7 @@ pub fn parse(text: Str, policy: Policy) -> List<HalfHour> {
   // No row was lost, as far as the policy can show.
   claim if succeeds {
     if policy.open is some(open) {
-      every start in first_midnight(result)..last_midnight(result) {
-        not is_mistake(result, open, start)
-      }
+      is_right_until(last_midnight(result), result, open)
     } else {
       is_unbroken(result)
     }
@@ -109,7 +113,13 @@ pub fn parse(text: Str, policy: Policy) -> List<HalfHour> {
 
   var half_hours = read_rows(text).map(row => row.half_hour(policy))
   half_hours.sort_by_int(half_hour => half_hour.start)
-  check_sequence(half_hours)
+  if half_hours.is_empty() { fail Mistake.empty }
+  if policy.open is some(open) {
+    check_opening(half_hours, open)
+  } else {
+    check_sequence(half_hours)
+  }
+
   half_hours
 }
 
@@ -159,19 +169,85 @@ fn Row.half_hour(self, policy: Policy) -> HalfHour {
   }
 }
 
-// There's a half hour, and each of the rest comes right after the one before, or on another day.
+// Fails at the earliest half hour that's repeated, open with no row, or closed with calls.
+fn check_opening(half_hours: [HalfHour], open: [Opening]) {
+  proved require half_hours.size > 0
+  proved require every j, half_hour in half_hours {
+    half_hour.start % 30 == 0 and every i in 0..j { half_hours[i].start <= half_hour.start }
+  }
+
+  claim succeeds
+    == (is_in_order(half_hours) and is_right_until(last_midnight(half_hours), half_hours, open))
+
+  claim if fails Mistake.missing(start) {
+    holds(open, start)
+      and is_mistake(half_hours, open, start)
+      and is_right_until(start, half_hours, open)
+  }
+
+  claim if fails Mistake.closed(start) {
+    not holds(open, start)
+      and is_mistake(half_hours, open, start)
+      and is_right_until(start, half_hours, open)
+  }
+
+  var unchecked = clock.midnight_before(half_hours[0].start)
+  for done, half_hour in half_hours {
+    invariant unchecked
+      == if done == 0 { first_midnight(half_hours) } else { half_hours[done - 1].start + 30 }
+    invariant is_in_order(half_hours[..done])
+    invariant is_right_until(unchecked, half_hours, open)
+      or (half_hours.get(done) is some(repeat) and repeat.start < unchecked)
+
+    start = half_hour.start
+    if start < unchecked { fail Mistake.repeated(start) }
+    check_gap(unchecked, start, open)
+    if half_hour.traffic.calls > 0.0 and not is_open(open, start) { fail Mistake.closed(start) }
+    unchecked = start + clock.half_hour
+  }
+
+  last = half_hours[half_hours.size - 1]
+  check_gap(unchecked, clock.midnight_before(last.start) + clock.day, open)
+}
+
+// There are no rows from one moment up to the other, so the line has to be closed.
+fn check_gap(from: Int, until: Int, open: [Opening]) {
+  proved require from % 30 == 0
+
+  claim if succeeds {
+    is_closed_between(from, until, open)
+  } else {
+    fails Mistake.missing(start)
+      and from <= start < until
+      and start % 30 == 0
+      and holds(open, start)
+      and is_closed_between(from, start, open)
+  }
+
+  for start in from..until by clock.half_hour {
+    invariant is_closed_between(from, start, open)
+
+    if is_open(open, start) { fail Mistake.missing(start) }
+  }
+}
+
+spec fn is_closed_between(from: Int, until: Int, open: [Opening]) -> Bool {
+  every start in from..until { start % 30 != 0 or not holds(open, start) }
+}
+
+// Each half hour comes right after the one before, or on another day.
 spec fn is_unbroken(half_hours: [HalfHour]) -> Bool {
-  half_hours.size > 0 and every i in 1..half_hours.size {
+  every i in 1..half_hours.size {
     half_hours[i].start == half_hours[i - 1].start + 30
       or half_hours[i].start.floor_div(1440) != half_hours[i - 1].start.floor_div(1440)
   }
 }
 
-// A gap inside a day is more likely a lost row than a closed line, and it would go unstaffed.
+// Without opening hours, a gap inside a day is more likely a lost row than a closed line, and it
+// would go unstaffed.
 fn check_sequence(half_hours: [HalfHour]) {
   claim succeeds == is_unbroken(half_hours)
 
-  if half_hours.is_empty() { fail Mistake.empty }
   for i in 1..half_hours.size {
     previous = half_hours[i - 1].start
     start = half_hours[i].start

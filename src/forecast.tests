@@ -54,6 +54,25 @@ test "a half hour that's repeated, or missing from the middle of a day, is refus
   expect complaint("{first}2027-01-13,9:00,2") == "accepted"
 }
 
+test "with opening hours, a repeat is still refused, and a closed row counts as one of the dates" {
+  open: OpeningHours = [
+    Opening { days: [:tue], from: Hours { minutes: 480 }, until: Hours { minutes: 510 } },
+  ]
+  first = "date,time,calls\n2027-01-11,3:00,0\n"
+  expect complaint(first, open) == "accepted"
+  expect complaint("{first}2027-01-11,3:00,0", open) == "2027-01-11 03:00 is listed twice"
+  expect complaint("{first}2027-01-12,8:00,1\n2027-01-12,8:00,1", open)
+    == "2027-01-12 08:00 is listed twice"
+  expect complaint("{first}2027-01-19,8:00,1", open).starts_with("2027-01-12 08:00 is missing")
+}
+
+test "opening hours are checked on the first and last dates that there are" {
+  open: OpeningHours = [Opening { from: Hours { minutes: 0 }, until: Hours { minutes: 30 } }]
+  expect complaint("date,time,calls\n{each("0000-01-01", "9999-12-31")},0:00,1", open) == "accepted"
+  expect complaint("date,time,calls\n9999-12-31,0:00,1\n0000-01-01,0:00,1", open)
+    .starts_with("0000-01-02 00:00 is missing")
+}
+
 test "a wrong header, or no rows, is refused" {
   expect complaint("date,time,calls,handle\n2027-01-11,8:00,1,60")
     .starts_with(`the column "handle"`)
@@ -124,16 +143,16 @@ fn random_opening(edit rng: random.Rng) -> Opening {
 }
 
 // The rule, one slot at a time. `calls` has none for a slot that has no row.
-fn expected_complaint(calls: [Int?], is_open: [Bool]) -> Text {
+fn expected_complaint(calls: [Int?], is_open_at: [Bool]) -> Text {
   first = calls.find_where(row => row is not none) else return "there are no half hours"
   last = calls.find_last_where(row => row is not none) else panic("there's a first")
   for slot in first / 48 * 48..last / 48 * 48 + 48 {
     name = slot_name(slot, " ")
-    if is_open[slot] and calls[slot] is none {
+    if is_open_at[slot] and calls[slot] is none {
       return "{name} is missing (write 0 if it has no calls)"
     }
 
-    if not is_open[slot] and calls[slot] is some(count) and count > 0 {
+    if not is_open_at[slot] and calls[slot] is some(count) and count > 0 {
       return "{name} has calls, but the line is closed"
     }
   }
@@ -145,12 +164,12 @@ test "with any opening hours, the earliest lost row or closed call is refused, a
   var rng = random.new(each(0..500)), open = List<Opening>()
   for _ in 0..1 + rng.below(3) { open.push(random_opening(edit rng)) }
 
-  var is_open = List.filled(slot_count, false)
+  var is_open_at = List.filled(slot_count, false)
   for entry in open {
     for day in 0..14 {
       if not entry.days.has(Weekday.all[day % 7]) { continue }
       for slot in entry.from.minutes / 30..entry.until.minutes / 30 {
-        is_open[48 * day + slot] = true
+        is_open_at[48 * day + slot] = true
       }
     }
   }
@@ -159,7 +178,7 @@ test "with any opening hours, the earliest lost row or closed call is refused, a
   var calls = List<Int?>.filled(slot_count, none)
   first_day = rng.below(7)
   for slot in 48 * first_day..48 * (first_day + 1 + rng.below(7)) {
-    if is_open[slot] { calls[slot] = rng.below(3) }
+    if is_open_at[slot] { calls[slot] = rng.below(3) }
   }
 
   for _ in 0..rng.below(4) {
@@ -179,5 +198,5 @@ test "with any opening hours, the earliest lost row or closed call is refused, a
 
   rng.shuffle(edit lines)
   text = "date,time,calls\n{lines.join("\n")}"
-  expect complaint(text, open) == expected_complaint(calls, is_open)
+  expect complaint(text, open) == expected_complaint(calls, is_open_at)
 }

@@ -208,6 +208,7 @@ def round_the_clock(handle, patience, limit):
         "target": {"percent": 80, "within_seconds": 20},
         "handle_seconds": handle, "patience_seconds": patience,
         "shifts": [{**shift, "max_per_day": limit} for shift in shifts],
+        "open": [{"from": "0:00", "until": "24:00"}],
     }
 
 
