@@ -185,6 +185,20 @@ test "a closed half hour needs no row, and is printed if it has one with no call
   })
 }
 
+const one_shift = `
+  {"target": {"percent": 80, "within_seconds": 20}, "handle_seconds": 240, "patience_seconds": 90,
+   "shifts": [{"name": "Early", "length": "1:00", "starts": ["8:00"]}]}
+  `
+
+const one_hour = "date,time,calls\n2027-01-11,08:00,22\n2027-01-11,08:30,38\n"
+
+test "a target of 0.8 is refused, with how to write 80%" with scenarios {
+  message = `shifts: "target.percent": must be at least 1 and below 100 (80% is written 80)`
+  with_tool(() => {
+    expect run_on(one_hour, one_shift.replace("80", "0.8")) == refusal(message)
+  })
+}
+
 test "output that's lost is reported" with scenarios {
   with_tool(() => {
     process = start_command("calls shifts")
