@@ -41,6 +41,19 @@ test "a number outside its range is refused" {
   expect complaint("15", "0") == `"shifts[0].breaks[0].minutes": must be 1 to 1440`
 }
 
+test "any target that's written as a share is refused, with how to write it" {
+  for units in 0..10_000 {
+    expect complaint("80", "0.{units.zero_pad(4)}").ends_with("(80% is written 80)")
+  }
+}
+
+test "every target from 1 to 99.99 is accepted" {
+  for units in 100..10_000 {
+    percent = "{units / 100}.{(units % 100).zero_pad(2)}"
+    expect parse(valid.replace("80", percent)).target.percent.units == units
+  }
+}
+
 test "a misspelled, blank or repeated name is refused" {
   expect complaint("breaks", "brakes").ends_with("line 7: the name at column 6 isn't allowed here")
   expect complaint("sun", "sunday").starts_with(`"shifts[0].days[1]": must be mon, tue`)
