@@ -16,8 +16,6 @@
   ones. On a line that never closes, one week's roster ends with Sunday's night shift and the next
   week's begins with it too. Added together, they count it twice, and can pass `max_per_day`. The
   command could instead be given the roster that's already published.
-- **Is a target of `0.8` a slip for `80`?** We take it as 0.8%, which needs almost nobody. Only the
-  full report's first line shows that. Targets below 1% could be refused instead.
 - **What about the nights when the clocks change?** Times are the line's own clock, and every day
   has 48 half hours. So the repeated hour can't be listed twice, and a shift that spans a change is
   really an hour longer or shorter than it's shown. The policy could name a time zone instead.
@@ -37,7 +35,7 @@
 ## Other rules
 - A half hour has 0 to 100,000 calls, and the average times are 1 to 86,400 seconds. Past those, the
   model's rounding could change an answer. The target's wait is 0 to 86,400 seconds.
-- The target is above 0% and below 100%, with up to two decimal places.
+- The target is at least 1% and below 100%, with up to two decimal places.
 - "In time %" is rounded down, so a half hour that misses the target never looks as if it met it.
 - Agents who could reach the target only by never being idle miss it. So 80% of calls that would
   keep 2,000 agents busy needs at least 1,601, and 1,600 show as 79.99% at best.

@@ -45,7 +45,7 @@ JSON, as in examples/policy.json.
 
 | Name | Meaning |
 |-|-|
-| `target` | Answer `percent` of all calls within `within_seconds`, in each half hour |
+| `target` | Answer `percent` of all calls within `within_seconds`, in each half hour. 80% is written `80`, and a target below 1 is refused |
 | `handle_seconds` | How long a call takes an agent, on average |
 | `patience_seconds` | How long a caller will wait before giving up, on average |
 | `open` | The opening hours, which may be left out: `[{"days": ["mon", "tue"], "from": "8:00", "until": "20:00"}]` |

@@ -1,9 +1,11 @@
 // Finds how many agents a half hour needs.
 import ./queue { Traffic }
 
-// No number of agents can answer every call in time, so 100 isn't a target.
 pub type Hundredths = Decimal(2)
-pub type Percent = Hundredths where 0 < it < 100, "must be above 0 and below 100"
+
+// No number of agents can answer every call in time, so 100 isn't a target. One below 1 is a share
+// that was written by mistake, such as 0.8 for 80%.
+pub type Percent = Hundredths where 1 <= it < 100, "must be at least 1 and below 100"
 
 // The share of all calls to answer within some time.
 pub data Target { percent: Percent, within_seconds: queue.Wait }

@@ -23,7 +23,7 @@ test "every smaller number misses the target, and every larger one meets it" {
 
   target = each(
     eighty_in_twenty,
-    Target { percent: 0.01, within_seconds: 600.0 },
+    Target { percent: 1, within_seconds: 600.0 },
     Target { percent: 99.99, within_seconds: 0.0 },
   )
 
@@ -87,13 +87,25 @@ test "at any size, numbers near and far below the need miss the target, and thos
   }
 }
 
+// Unlike a target, this percentage may be below 1, where the search for a need also looks.
+fn agents_to_reach(traffic: Traffic, seconds: queue.Wait, percent: Hundredths) -> Size {
+  var too_few: Size = 0, enough: Size = 5_000_000
+  while too_few + 1 < enough {
+    middle = (too_few + enough) / 2
+    reached = percent_reached(queue.answered_in_time(traffic, middle, seconds))
+    if reached >= percent { enough = middle } else { too_few = middle }
+  }
+
+  enough
+}
+
 // In a sweep of the ends of the ranges, these came nearest to a fall. An agent adds about 1e-9 to
 // the share, and rounding moves it by a third of that.
 test "where an agent matters least, rounding doesn't undo their help" {
   set_time_limit(120s)
   traffic = Traffic { calls: 100_000.0, handle_seconds: 86_400.0, patience_seconds: each(1.0, 3.0) }
   within_seconds = each(0.0, 0.1)
-  needed = agents_needed(traffic, Target { percent: 0.01, within_seconds })
+  needed = agents_to_reach(traffic, within_seconds, each(0.01, 1))
   shares =
     List.filled_by(100, i => queue.answered_in_time(traffic, needed - 50 + i, within_seconds))
   for i in 1..shares.size { expect shares[i - 1] < shares[i] }

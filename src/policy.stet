@@ -101,7 +101,18 @@ pub fn is_open(open: [Opening], start: Int) -> Bool {
   open.any(entry => entry.days.has(day) and entry.from.minutes <= minutes < entry.until.minutes)
 }
 
+// A share such as 0.925 is refused for its digits, before its range is tested. So every mistake in
+// the target's percentage gets the same advice.
+pub type BadPercent { error: json.Error }
+
+pub BadPercent is Shown {
+  fn text(self) -> Text { "{@error} (80% is written 80)" }
+}
+
 // A name that the format doesn't have is refused, since a misspelled "breaks" would drop them all.
 pub fn parse(source: [u8]) -> Policy {
-  json.decode_strict<Policy>(source, accepts_non_finite: false)
+  json.decode_strict<Policy>(source, accepts_non_finite: false) catch error {
+    if error.path == "target.percent" { fail BadPercent { error } }
+    fail error
+  }
 }

@@ -33,7 +33,8 @@ fn complaint(before: Str, after: Str) -> Text {
 }
 
 test "a number outside its range is refused" {
-  expect complaint("80", each("0", "100")) == `"target.percent": must be above 0 and below 100`
+  expect complaint("80", each("0", "100"))
+    == `"target.percent": must be at least 1 and below 100 (80% is written 80)`
   expect complaint("20", "-1") == `"target.within_seconds": must be from 0 to 86400`
   expect complaint("240", "0") == `"handle_seconds": must be from 1 to 86400`
   expect complaint("90.5", `"NaN"`) == `"patience_seconds": must be a finite number`

@@ -192,7 +192,7 @@ def random_line(rng):
         return Row(calls, rng.choice(["", seconds(10, 1200)]), rng.choice(["", seconds(1, 5000)]))
 
     return rng.choices([row() for _ in range(8)], k=rng.choice([1, 20, 60, 7 * 48])), {
-        "target": {"percent": rng.choice([0.01, 50, 80, 92.5, 99.99]), "within_seconds": rng.choice([0, 7.5, 20, 300])},
+        "target": {"percent": rng.choice([1, 50, 80, 92.5, 99.99]), "within_seconds": rng.choice([0, 7.5, 20, 300])},
         "handle_seconds": seconds(10, 1200), "patience_seconds": seconds(1, 5000),
         "shifts": [random_shift(rng, name) for name in "ABCD"[:rng.randint(1, 4)]],
     }
