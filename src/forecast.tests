@@ -46,6 +46,12 @@ test "a bad cell is refused, with its line and column" {
   expect message.contains("line 2") and message.contains(column)
 }
 
+test "a time may have zero seconds, and an average may be 0 where there are no calls" {
+  header = "date,time,calls,handle_seconds,patience_seconds\n"
+  expect parsed("{header}2027-01-11,08:00:00,0,0,0\n2027-01-11,8:30:00,22,300,\n")
+    == parsed("{header}2027-01-11,08:00,0,,\n2027-01-11,8:30,22,300,\n")
+}
+
 test "a half hour that's repeated, or missing from the middle of a day, is refused" {
   first = "date,time,calls\n2027-01-11,8:00,1\n"
   expect complaint("{first}2027-01-11,08:00,2") == "2027-01-11 08:00 is listed twice"
