@@ -87,14 +87,40 @@ test "a wrong header, or no rows, is refused" {
   expect complaint(each("", "date,time,calls\n")) == "there are no half hours"
 }
 
+test "any other seconds are refused" {
+  time = each(
+    "8:00:01",
+    "8:00:30",
+    "8:30:60",
+    "8:00:0",
+    "8:00:000",
+    "8:00:",
+    "8:00:00:00",
+    "8:15:00",
+    "24:00:00",
+  )
+  message = complaint("date,time,calls\n2027-01-11,{time},1")
+  expect message.starts_with("time: ") and message.ends_with("on line 2")
+}
+
+test "an average has to be in range, unless both it and the calls are 0" {
+  column = each("handle_seconds", "patience_seconds")
+  (calls, seconds) = each(("1", "0"), ("0.001", "0.0"), ("0", "0.5"), ("0", "-1"), ("0", "86401"))
+  expect complaint("date,time,calls,{column}\n2027-01-11,8:00,{calls},{seconds}")
+    == "{column}: must be from 1 to 86400, on line 2"
+}
+
 data Cells { calls: Calls, handle: Seconds?, patience: Seconds? }
 type Rows = List<Cells> where 1 <= it.size <= 60
 
-fn cell(seconds: Seconds?) -> Text {
-  if seconds is some(value) { "{value}" } else { "" }
+fn pick(edit rng: random.Rng, spellings: [Str]) -> Text { spellings[rng.below(spellings.size)] }
+
+fn cell(seconds: Seconds?, calls: Calls, edit rng: random.Rng) -> Text {
+  if seconds is some(value) { return "{value}" }
+  pick(edit rng, if calls == 0.0 { ["", "0", "0.00", " 0"] } else { ["", " "] })
 }
 
-test "each row becomes its own half hour, in whatever order the rows and columns come" (
+test "each row becomes its own half hour, however it's spelled and in whatever order" (
   rows: Rows,
   first_slot: u8,
   seed: u64,
@@ -107,10 +133,10 @@ test "each row becomes its own half hour, in whatever order the rows and columns
     slot = Int(first_slot) + i
     cells: List<Text> = [
       "1970-01-{(1 + slot / 48).zero_pad(2)}",
-      "{slot % 48 / 2}:{slot % 2 * 3}0",
+      "{(slot % 48 / 2).zero_pad(1 + rng.below(2))}:{slot % 2 * 3}0{pick(edit rng, ["", ":00"])}",
       "{row.calls}",
-      cell(row.handle),
-      cell(row.patience),
+      cell(row.handle, row.calls, edit rng),
+      cell(row.patience, row.calls, edit rng),
     ]
     lines.push(order.map(column => cells[column]).join(","))
 
