@@ -44,7 +44,9 @@
   any later half hour that's missing or closed.
 - A closed half hour's row with 0 calls is printed like any other, and its date is one of the
   forecast's. An empty `open` is refused, and `null` is the same as leaving it out.
-- A blank `handle_seconds` or `patience_seconds` cell takes the policy's average.
+- A blank `handle_seconds` or `patience_seconds` cell takes the policy's average. So does a 0 in a
+  row with 0 calls. In a row with calls, a 0 is refused.
+- A time in the forecast may end in `:00` seconds, and no others. The policy's times have none.
 - A column or a JSON name that isn't known is refused, as are two shifts with the same name.
 - A shift is at most 24 hours. Each break has to end before the next one's earliest start, and by
   the end of the shift, even if it begins as late as it may.

@@ -30,8 +30,8 @@ wait is the average for those who are answered.
 
 ## The forecast
 CSV with a row for each half hour that the line is open, and the columns `date` (2027-01-11), `time`
-(08:30) and `calls`. Where a half hour differs from the policy's averages, add the columns
-`handle_seconds` or `patience_seconds`.
+(08:30 or 08:30:00) and `calls`. Where a half hour differs from the policy's averages, add the
+columns `handle_seconds` or `patience_seconds`.
 
 Give the policy your opening hours, so that lost rows are noticed. Then on every date from the
 forecast's first to its last, each open half hour needs a row, with 0 calls on a holiday. A closed

@@ -11,13 +11,33 @@ data Row {
   date: Date,
   time: TimeOfDay,
   calls: Calls,
-  handle_seconds: Seconds?,
-  patience_seconds: Seconds?,
+  handle_seconds: Average?,
+  patience_seconds: Average?,
 }
+  where calls == 0.0 or handle_seconds != 0.0, "handle_seconds: must be from 1 to 86400",
+    calls == 0.0 or patience_seconds != 0.0, "patience_seconds: must be from 1 to 86400"
 
 Row is csv.Csv
 
-type TimeOfDay = Hours where it.minutes < clock.day, "must be before 24:00"
+// An export gives 0 as the average of no calls.
+type Average = F64 where it == 0.0 or Seconds.of(it) is not none, "must be from 1 to 86400"
+
+type TimeOfDay = Time where it.hours.minutes < clock.day, "must be before 24:00"
+
+// Unlike the policy's times, the forecast's may have zero seconds, as in 08:30:00.
+data Time { hours: Hours }
+
+Time is Shown {
+  fn text(self) -> Text { "{@hours}" }
+}
+
+Time is FromText {
+  misfit = "must be on the hour or the half hour, such as 8:00, 17:30 or 17:30:00"
+
+  fn read(text: Str) -> Time? {
+    Time { hours: try (Hours.read(text) else Hours.read(text.trim_suffix(":00"))) }
+  }
+}
 
 const row_options = csv.RecordOptions {
   allow_missing: ["handle_seconds", "patience_seconds"],
@@ -48,13 +68,22 @@ pub spec fn is_in_order(half_hours: [HalfHour]) -> Bool {
   }
 }
 
+// A cell of 0 counts as a blank one.
+spec fn is_average(seconds: Seconds, cell: Average?, usual: Seconds) -> Bool {
+  if cell is some(given) and given != 0.0 {
+    identical(seconds, given)
+  } else {
+    identical(seconds, usual)
+  }
+}
+
 // The half hour has the row's time, calls and averages, or the policy's where the row has none.
 spec fn is_from_row(half_hour: HalfHour, row: Row, policy: Policy) -> Bool {
   traffic = half_hour.traffic
-  half_hour.start == row.date.day_number() * 1440 + row.time.minutes
+  half_hour.start == row.date.day_number() * 1440 + row.time.hours.minutes
     and identical(traffic.calls, row.calls)
-    and identical(traffic.handle_seconds, row.handle_seconds else policy.handle_seconds)
-    and identical(traffic.patience_seconds, row.patience_seconds else policy.patience_seconds)
+    and is_average(traffic.handle_seconds, row.handle_seconds, policy.handle_seconds)
+    and is_average(traffic.patience_seconds, row.patience_seconds, policy.patience_seconds)
 }
 
 // The cells of each record in the text, by the csv library's definition. The first is the header.
@@ -160,13 +189,17 @@ fn read_rows(text: Str) -> List<Row> {
 
 fn Row.half_hour(self, policy: Policy) -> HalfHour {
   HalfHour {
-    start: clock.midnight(@date) + @time.minutes,
+    start: clock.midnight(@date) + @time.hours.minutes,
     traffic: Traffic {
       calls: @calls,
-      handle_seconds: @handle_seconds else policy.handle_seconds,
-      patience_seconds: @patience_seconds else policy.patience_seconds,
+      handle_seconds: average(@handle_seconds, policy.handle_seconds),
+      patience_seconds: average(@patience_seconds, policy.patience_seconds),
     },
   }
+}
+
+fn average(cell: Average?, usual: Seconds) -> Seconds {
+  if cell is some(seconds) and seconds != 0.0 { seconds } else { usual }
 }
 
 // Fails at the earliest half hour that's repeated, open with no row, or closed with calls.
