@@ -199,6 +199,48 @@ test "a target of 0.8 is refused, with how to write 80%" with scenarios {
   })
 }
 
+test "an ordinary export is accepted" with scenarios {
+  forecast = """
+    date,time,calls,handle_seconds,patience_seconds
+    2027-01-11,08:00:00,0,0,0
+    2027-01-11,8:30:00,22,300,
+    ,,,,
+    2027-01-13,08:00:00,38,,60
+    ,,,,
+
+    """
+  expected = """
+    Target: 80% of calls answered within 20 seconds
+
+    Roster
+    Date        Start  End    Shift  Agents  Breaks
+    2027-01-11  08:00  09:00  Early       6
+    2027-01-13  08:00  09:00  Early       7
+
+    Predicted waits
+    Date        Time   Calls  Needed  Cover  In time %  Give up %  Wait s
+    2027-01-11  08:00    0.0       0      6
+    2027-01-11  08:30   22.0       6      6      89.22       5.86     3.3
+    2027-01-13  08:00   38.0       7      7      85.98       8.57     3.3
+
+    Short half hours: none
+
+    Shifts: 13. Agent hours: 13 rostered, 6.5 needed, 0 short.
+
+    """
+  with_tool(() => {
+    expect run_on(forecast, one_shift) == CommandResult { stdout: expected }
+  })
+}
+
+test "a mistake below a blank row has the file's own line number" with scenarios {
+  forecast = "date,time,calls,handle_seconds\n2027-01-11,08:00,0,0\n,,,\n2027-01-11,08:30,22,0\n"
+  with_tool(() => {
+    expect run_on(forecast, one_shift)
+      == refusal("calls: handle_seconds: must be from 1 to 86400, on line 4")
+  })
+}
+
 test "output that's lost is reported" with scenarios {
   with_tool(() => {
     process = start_command("calls shifts")
