@@ -84,7 +84,9 @@ test "a wrong header, or no rows, is refused" {
     .starts_with(`the column "handle"`)
   expect complaint("date,time\n2027-01-11,8:00").contains("calls")
   expect complaint("date,time,calls, Calls\n2027-01-11,8:00,1,2") != "accepted"
-  expect complaint(each("", "date,time,calls\n")) == "there are no half hours"
+  expect complaint(each("", "date,time,calls\n", "date,time,calls\n,,\n"))
+    == "there are no half hours"
+  expect complaint(",,\ndate,time,calls\n2027-01-11,8:00,1").starts_with(`the column ""`)
 }
 
 test "any other seconds are refused" {
@@ -120,6 +122,40 @@ fn cell(seconds: Seconds?, calls: Calls, edit rng: random.Rng) -> Text {
   pick(edit rng, if calls == 0.0 { ["", "0", "0.00", " 0"] } else { ["", " "] })
 }
 
+// It needn't have as many cells as the header.
+fn blank_row(edit rng: random.Rng) -> Text {
+  var cells = List<Text>()
+  for _ in 0..1 + rng.below(7) {
+    cells.push(pick(edit rng, ["", "", " ", "\t", `""`, "\"\n\""]))
+  }
+
+  cells.join(",")
+}
+
+test "a row with anything in it is refused on its own line, whatever blank rows are around it" (
+  seed: u64,
+) {
+  var rng = random.new(seed), above = "date,time,calls,handle_seconds\n"
+  for _ in 0..rng.below(4) {
+    above.add("{blank_row(edit rng)}{pick(edit rng, ["\n", "\r\n"])}")
+  }
+
+  for (row, problem) in [
+    (",,5,", "date: must be a date"),
+    (",,0,", "date: must be a date"),
+    (",,,60", "date: must be a date"),
+    ("2027-01-11,,,", "time: must be on the hour"),
+    ("2027-01-11,8:00,,", "calls: "),
+    ("5", "a row has a different number of cells"),
+    ("2027-01-11,8:00,5", "a row has a different number of cells"),
+    ("2027-01-11,8:00,5,,", "a row has a different number of cells"),
+    (",,,,5", "a row has a different number of cells"),
+  ] {
+    message = complaint("{above}{row}\n{blank_row(edit rng)}")
+    expect message.starts_with(problem) and message.ends_with("on line {1 + above.count("\n")}")
+  }
+}
+
 test "each row becomes its own half hour, however it's spelled and in whatever order" (
   rows: Rows,
   first_slot: u8,
@@ -149,11 +185,13 @@ test "each row becomes its own half hour, however it's spelled and in whatever o
     expected.push(HalfHour { start: 30 * slot, traffic })
   }
 
+  repeat = lines[0]
+  for _ in 0..rng.below(4) { lines.push(blank_row(edit rng)) }
   rng.shuffle(edit lines)
   names = ["date", "time", "calls", "handle_seconds", "patience_seconds"]
   text = "{order.map(column => names[column]).join(",")}\n{lines.join("\n")}"
   expect parsed(text) == expected
-  expect complaint("{text}\n{lines[0]}").ends_with("is listed twice")
+  expect complaint("{text}\n{repeat}").ends_with("is listed twice")
 }
 
 // A slot is a half hour of the two weeks from Monday 2027-01-11.
