@@ -31,6 +31,7 @@
 6. A mistake in my files is refused and pointed out, and never turned into a plan.
 7. If I give my opening hours, no plan is made while an open half hour on the forecast's dates, or
    between them, has no row.
+8. No row with calls is ever skipped.
 
 ## Other rules
 - A half hour has 0 to 100,000 calls, and the average times are 1 to 86,400 seconds. Past those, the
@@ -47,6 +48,8 @@
 - A blank `handle_seconds` or `patience_seconds` cell takes the policy's average. So does a 0 in a
   row with 0 calls. In a row with calls, a 0 is refused.
 - A time in the forecast may end in `:00` seconds, and no others. The policy's times have none.
+- A row below the header whose cells are all empty or white space is skipped, however many it has.
+  Any other row needs as many cells as the header. Messages give the file's own line numbers.
 - A column or a JSON name that isn't known is refused, as are two shifts with the same name.
 - A shift is at most 24 hours. Each break has to end before the next one's earliest start, and by
   the end of the shift, even if it begins as late as it may.

@@ -31,7 +31,7 @@ wait is the average for those who are answered.
 ## The forecast
 CSV with a row for each half hour that the line is open, and the columns `date` (2027-01-11), `time`
 (08:30 or 08:30:00) and `calls`. Where a half hour differs from the policy's averages, add the
-columns `handle_seconds` or `patience_seconds`.
+columns `handle_seconds` or `patience_seconds`. A row whose cells are all blank is skipped.
 
 Give the policy your opening hours, so that lost rows are noticed. Then on every date from the
 forecast's first to its last, each open half hour needs a row, with 0 calls on a holiday. A closed
@@ -79,8 +79,9 @@ about a minute.
 ## What's proved, and what isn't
 **Proved,** for every run that finishes:
 - A plan is only made if both files were accepted, and it's made from what was read in them.
-- Each row of the forecast becomes exactly one half hour, with its own time, calls and averages, or
-  the policy's where it has none. They're in order, with no repeat.
+- A row of the forecast is skipped only if all its cells are blank. Each of the others becomes exactly
+  one half hour, with its own time, calls and averages, or the policy's where it has none or 0.
+  They're in order, with no repeat.
 - With `open`, every open half hour from the forecast's first date to its last has a row, and no
   closed one has calls. The check refuses nothing else but a repeat, and a half hour that it names
   as missing or closed is the earliest such mistake. Without `open`, there's no gap between two rows
@@ -101,7 +102,8 @@ listed, would pass them. All of that is only tested.
 **Checked on every run:** the roster has only permitted shifts, on their days and at their starts,
 with their lengths and breaks, and within their limits. If it didn't, the command would panic and
 print no roster. The check is proved to accept exactly those rosters, and that in them no break
-overlaps another or falls outside its shift. That the search always passes it is only tested.
+overlaps another or falls outside its shift. That the search always passes it is only tested. It's
+also checked that each row's values are read from that row's own cells.
 
 **Only tested:**
 - The model's numbers, which rest on the C library. They agree with a simulation of the calls, and

@@ -86,9 +86,17 @@ spec fn is_from_row(half_hour: HalfHour, row: Row, policy: Policy) -> Bool {
     and is_average(traffic.patience_seconds, row.patience_seconds, policy.patience_seconds)
 }
 
-// The cells of each record in the text, by the csv library's definition. The first is the header.
-spec fn records(text: Str) -> List<List<List<u8>>> {
-  csv.table_of(csv.without_bom(text, true), ',')
+// The records that have anything but white space in any cell.
+spec fn filled(records: [List<List<u8>>]) -> List<List<List<u8>>> {
+  records.filter(cells => any cell in cells {
+    any n in utf8_chars(cell) { not is_blank_char(n) }
+  })
+}
+
+// The cells of each filled record below the header, by the csv library's definition.
+spec fn filled_records(text: Str) -> List<List<List<u8>>> {
+  records = csv.table_of(csv.without_bom(text, true), ',')
+  filled(records[min(1, records.size)..])
 }
 
 // The midnights that begin the first half hour's date, and end the last one's.
@@ -117,7 +125,7 @@ spec fn is_right_until(end: Int, half_hours: [HalfHour], open: [Opening]) -> Boo
 // Returns the half hours in order of time. The policy gives the averages that a row leaves out.
 pub fn parse(text: Str, policy: Policy) -> List<HalfHour> {
   claim if succeeds {
-    result.size == records(text).size - 1 and result.size > 0 and is_in_order(result)
+    result.size == filled_records(text).size and result.size > 0 and is_in_order(result)
   }
 
   // No row was lost, as far as the policy can show.
@@ -153,20 +161,35 @@ pub fn parse(text: Str, policy: Policy) -> List<HalfHour> {
 }
 
 fn read_rows(text: Str) -> List<Row> {
-  // The records below the header are decoded in turn, and every one is kept.
-  claim before csv.Reader.decode<Row>(reader, _) {
-    records(text).get(csv.Reader.decode<Row>.calls.size + 1) is some(cells)
-      and csv.has_same_cells([reader.row], [cells])
+  // The filled records are decoded in turn, and every one is kept.
+  claim before decode_row(_, cells, _) {
+    filled_records(text).get(decode_row.calls.size) is some(record)
+      and csv.has_same_cells([cells], [record])
   }
 
   claim if succeeds {
-    result.size == max(records(text).size - 1, 0)
-      and result.size == csv.Reader.decode<Row>.calls.size
-      and every i, row in result { identical(csv.Reader.decode<Row>.calls[i].result, row) }
+    result.size == filled_records(text).size
+      and result.size == decode_row.calls.size
+      and every i, row in result { identical(decode_row.calls[i].result, row) }
   }
 
+  names = column_names(text)
+  var reader = csv.reader(text, ','), rows = List<Row>()
+  _ = reader.next()  // This is the header.
+  while reader.next() {
+    invariant not reader.is_exact() and reader.separator_byte() == ','
+    invariant filled(csv.table_of(reader.remaining(), ',')) == filled_records(text)[rows.size..]
+    invariant rows.size == decode_row.calls.size and rows.size <= filled_records(text).size
+
+    if reader.row.all(cell => cell.is_blank()) { continue }
+    rows.push(decode_row(names, reader.row, reader.line))
+  }
+
+  rows
+}
+
+fn column_names(text: Str) -> List<Text> {
   var reader = csv.named_reader(text, ',')
-  proof csv.table_splits_at_first_record(reader.names, csv.without_bom(text, true), ',')
   reader.rename_columns(name => name.trim().lower_ascii())
 
   // A misspelled column would silently get the policy's average.
@@ -174,17 +197,25 @@ fn read_rows(text: Str) -> List<Row> {
     if not csv.column_names<Row>().has(name) { fail Mistake.unknown_column(name) }
   }
 
-  var rows = List<Row>()
-  while reader.next() {
-    invariant not reader.is_exact() and reader.separator_byte() == ','
-    invariant csv.table_of(reader.remaining(), ',')
-      == records(text)[min(rows.size + 1, records(text).size)..]
-    invariant rows.size == csv.Reader.decode<Row>.calls.size
+  reader.names
+}
 
-    rows.push(reader.decode<Row>(row_options))
+// Only a named reader can decode by column, and it can't go on past a row of the wrong length, even
+// a blank one. So each row gets a reader of its own.
+fn decode_row(names: [Text], cells: [Text], line: Size) -> Row {
+  claim before csv.Reader.decode<Row>(reader, _) { reader.row == cells }
+  claim if succeeds {
+    any csv.Reader.decode<Row>(_, _) returned row { identical(row, result) }
   }
 
-  rows
+  if cells.size != names.size { fail csv.ParseError { line, kind: :wrong_cell_count } }
+  var text = ""
+  csv.add_exact_row(edit text, names, ',')
+  csv.add_exact_row(edit text, cells, ',')
+
+  var reader = csv.named_reader(text, ',')
+  if not reader.next() or reader.row != cells { panic("a row reads back as it was written") }
+  reader.decode<Row>(row_options) catch e { fail csv.RecordError { ..e, line } }
 }
 
 fn Row.half_hour(self, policy: Policy) -> HalfHour {
