@@ -241,6 +241,13 @@ test "a mistake below a blank row has the file's own line number" with scenarios
   })
 }
 
+test "a shift's name that would clear the terminal is refused" with scenarios {
+  with_tool(() => {
+    expect run_on(one_hour, one_shift.replace("Early", `Early\u001b[2J`), each("", "--csv roster"))
+      == refusal(`shifts: "shifts[0].name": can't have a control character`)
+  })
+}
+
 test "output that's lost is reported" with scenarios {
   with_tool(() => {
     process = start_command("calls shifts")
