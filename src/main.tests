@@ -248,6 +248,34 @@ test "a shift's name that would clear the terminal is refused" with scenarios {
   })
 }
 
+test "whatever character is in a name, no control character is printed and no row is split"
+    with scenarios {
+  with_tool(() => {
+    for code in List.filled_by(0xa2, code => code) + [0x200d, 0x200f, 0x2028] {
+      name = "Ear\\u{code.hex(4)}ly"
+      rules = one_shift
+        .replace("Early", name)
+        .replace(`[{"name`, `[{"name": "A", "length": "1:00", "starts": ["3:00"]}, {"name`)
+      outcome = run_on(one_hour, rules, "--csv roster")
+      if code < 0x20 or 0x7f <= code <= 0x9f {
+        expect outcome == refusal(`shifts: "shifts[1].name": can't have a control character`)
+      } else {
+        expect outcome.exit_code == 0 and outcome.stdout.count("\n") == 2
+        expect not outcome.stdout.replace("\n", "").has_controls()
+      }
+
+      // A name that isn't known can be repeated in the refusal.
+      column = "Ear{Char.of(u32(code)) else panic("that's a character")}ly"
+      for refused in [
+        run_on("\"{column}\"", one_shift),
+        run_on(one_hour, one_shift.replace("length", name)),
+      ] {
+        expect refused.exit_code == 2 and not refused.stderr.trim_suffix("\n").has_controls()
+      }
+    }
+  })
+}
+
 test "output that's lost is reported" with scenarios {
   with_tool(() => {
     process = start_command("calls shifts")
