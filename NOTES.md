@@ -51,6 +51,8 @@
 - A row below the header whose cells are all empty or white space is skipped, however many it has.
   Any other row needs as many cells as the header. Messages give the file's own line numbers.
 - A column or a JSON name that isn't known is refused, as are two shifts with the same name.
+- The control characters that a shift's name can't have are Unicode's: U+0000 to U+001F, which
+  include tabs and line breaks, and U+007F to U+009F. Marks of text direction are accepted.
 - A shift is at most 24 hours. Each break has to end before the next one's earliest start, and by
   the end of the shift, even if it begins as late as it may.
 - A shift belongs to the date that it starts on. That may be the day before the forecast begins, if

@@ -50,7 +50,7 @@ JSON, as in examples/policy.json.
 | `patience_seconds` | How long a caller will wait before giving up, on average |
 | `open` | The opening hours, which may be left out: `[{"days": ["mon", "tue"], "from": "8:00", "until": "20:00"}]` |
 | `shifts` | The permitted shifts, each with the names below |
-| `name`, `length` | The length includes breaks, as in `"8:30"` |
+| `name`, `length` | The name can't have a control character. The length includes breaks, as in `"8:30"` |
 | `starts` | Times of day, or ranges of them: `["8:00-9:30", "13:00"]` |
 | `days` | The days that it may start on: `["mon", "tue"]`. Leave it out for every day |
 | `max_per_day` | The most agents who may start it on one day. Leave it out for no limit |

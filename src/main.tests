@@ -248,8 +248,7 @@ test "a shift's name that would clear the terminal is refused" with scenarios {
   })
 }
 
-test "whatever character is in a name, no control character is printed and no row is split"
-    with scenarios {
+test "no character in a name can control the terminal or split a row" with scenarios {
   with_tool(() => {
     for code in List.filled_by(0xa2, code => code) + [0x200d, 0x200f, 0x2028] {
       name = "Ear\\u{code.hex(4)}ly"
@@ -264,13 +263,14 @@ test "whatever character is in a name, no control character is printed and no ro
         expect not outcome.stdout.replace("\n", "").has_controls()
       }
 
-      // A name that isn't known can be repeated in the refusal.
+      // A name that isn't known can be repeated in the refusal, which escapes all but a tab.
       column = "Ear{Char.of(u32(code)) else panic("that's a character")}ly"
       for refused in [
         run_on("\"{column}\"", one_shift),
         run_on(one_hour, one_shift.replace("length", name)),
       ] {
-        expect refused.exit_code == 2 and not refused.stderr.trim_suffix("\n").has_controls()
+        expect refused.exit_code == 2
+        expect not refused.stderr.trim_suffix("\n").replace("\t", " ").has_controls()
       }
     }
   })

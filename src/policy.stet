@@ -41,7 +41,10 @@ pub type Weekday = mon | tue | wed | thu | fri | sat | sun
 
 const every_day: List<Weekday> = [:mon, :tue, :wed, :thu, :fri, :sat, :sun]
 
-type Name = Text where not it.is_blank(), "can't be blank"
+// The CSV roster prints a name as it is.
+type Name = Text
+  where not it.is_blank(), "can't be blank", not it.has_controls(), "can't have a control character"
+
 type Length = Hours where it.minutes > 0, "can't be 0:00"
 type BreakMinutes = Int where 1 <= it <= clock.day
 
