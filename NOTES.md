@@ -1,26 +1,7 @@
 # Notes
 
 ## Open questions about the spec
-- **What is the answering target?** We take it to be a share of *all* calls answered within some
-  seconds, in every half hour. A caller who gives up counts as a miss, however soon they do.
-- **Which model of callers who give up?** Erlang A: calls come at random, talk time and patience
-  are exponential, nobody rings back, and each half hour is in its own steady state.
-- **What if a break takes only part of a half hour?** The agent doesn't count for any of it.
-- **What if the permitted shifts can't cover the need?** The roster aims for the fewest missing
-  agent half hours, even if that leaves a quiet half hour with nobody.
-- **Does the roster have to be the best there is?** We take it that it doesn't. On a line that never
-  closes, with tight limits, a few agent hours a week can be short that another roster would cover.
-  On a small line with long shifts, it can also roster a tenth more hours than it has to, or worse.
-  An exact search would rule both out, but could take very long.
-- **Will the rosters of separate runs be joined?** We assume not: a run knows nothing of earlier
-  ones. On a line that never closes, one week's roster ends with Sunday's night shift and the next
-  week's begins with it too. Added together, they count it twice, and can pass `max_per_day`. The
-  command could instead be given the roster that's already published.
-- **What about the nights when the clocks change?** Times are the line's own clock, and every day
-  has 48 half hours. So the repeated hour can't be listed twice, and a shift that spans a change is
-  really an hour longer or shorter than it's shown. The policy could name a time zone instead.
-- **Is the roster of named people?** No. It counts agents on each shift, so it knows nothing of
-  anyone's weekly hours or rest between shifts.
+None.
 
 ## Rules that must always hold
 1. The agents that I'm told I need meet my target, and one fewer wouldn't.
@@ -34,6 +15,20 @@
 8. No row with calls is ever skipped.
 
 ## Other rules
+- The target is a share of *all* calls, answered within some seconds, in every half hour. A caller
+  who gives up counts as a miss, however soon they do.
+- The model is Erlang A: calls come at random, talk time and patience are exponential, nobody rings
+  back, and each half hour is in its own steady state.
+- An agent whose break takes part of a half hour doesn't count for any of it.
+- If the permitted shifts can't cover the need, the roster aims for the fewest missing agent half
+  hours, even if that leaves a quiet half hour with nobody.
+- The roster needn't be the best there is. On a line that never closes, with tight limits, a few
+  agent hours a week can be short that another roster would cover. On a small line with long shifts,
+  it can roster a tenth more hours than it has to, or worse.
+- The roster counts the agents on each shift, and doesn't name them. So it knows nothing of anyone's
+  weekly hours or rest between shifts.
+- Separate runs know nothing of each other.
+- Times are the line's own clock, and every day has 48 half hours.
 - A half hour has 0 to 100,000 calls, and the average times are 1 to 86,400 seconds. Past those, the
   model's rounding could change an answer. The target's wait is 0 to 86,400 seconds.
 - The target is at least 1% and below 100%, with up to two decimal places.

@@ -62,6 +62,14 @@ In `open`, `days` is as for a shift, and both times are on the hour or the half 
 before `until`, which may be `24:00`, so hours that pass midnight take two entries. A half hour is
 open if any entry holds it: above, the last one starts at 19:30. Opening hours don't restrict shifts.
 
+## Limits
+- **Separate runs know nothing of each other.** Two weeks' rosters can both staff the night between
+  them: one ends with Sunday's night shift, and the next begins with it. Added together, they count
+  it twice, and can pass `max_per_day`. To avoid that, plan both weeks in one run.
+- **Every day has 48 half hours,** even when the clocks change. A repeated hour can't be listed
+  twice, a skipped one still needs its rows if it's open, and a shift that spans the change is really
+  an hour longer or shorter than it's shown.
+
 ## How it works
 The queue is the Erlang A model: calls come at random to one line, talk time and patience are
 exponential, nobody rings back, and each half hour is in its own steady state. Its probabilities
