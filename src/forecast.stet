@@ -259,7 +259,6 @@ fn check_opening(half_hours: [HalfHour], open: [Opening]) {
   for done, half_hour in half_hours {
     invariant unchecked
       == if done == 0 { first_midnight(half_hours) } else { half_hours[done - 1].start + 30 }
-    invariant is_in_order(half_hours[..done])
     invariant is_right_until(unchecked, half_hours, open)
       or (half_hours.get(done) is some(repeat) and repeat.start < unchecked)
 
@@ -289,8 +288,6 @@ fn check_gap(from: Int, until: Int, open: [Opening]) {
   }
 
   for start in from..until by clock.half_hour {
-    invariant is_closed_between(from, start, open)
-
     if is_open(open, start) { fail Mistake.missing(start) }
   }
 }

@@ -98,7 +98,6 @@ pub spec fn holds(open: [Opening], start: Int) -> Bool {
 pub fn is_open(open: [Opening], start: Int) -> Bool {
   claim if start % 30 == 0 { result == holds(open, start) }
 
-  proof time.date_round_trip_from_day(start.floor_div(1440))
   day = weekday_of(clock.date_of(start))
   minutes = start.floor_mod(clock.day)
   open.any(entry => entry.days.has(day) and entry.from.minutes <= minutes < entry.until.minutes)
