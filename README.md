@@ -37,8 +37,8 @@ Give the policy your opening hours, so that lost rows are noticed. Then on every
 forecast's first to its last, each open half hour needs a row, with 0 calls on a holiday. A closed
 one needs no row, and can't have calls. The earliest mistake is pointed out.
 
-**Whole days lost from either end of a forecast aren't noticed. Without `open`, no lost day is,** nor
-rows lost from the start or end of a day: only a gap between two rows of one date is refused.
+**Whole days lost from either end of a forecast aren't noticed. Without `open`, no lost day is,**
+nor rows lost from the start or end of a day: only a gap between two rows of one date is refused.
 
 ## The policy
 JSON, as in examples/policy.json.
@@ -60,15 +60,16 @@ Shifts start and end, and breaks start, on the hour or the half hour. A shift ma
 
 In `open`, `days` is as for a shift, and both times are on the hour or the half hour. `from` is
 before `until`, which may be `24:00`, so hours that pass midnight take two entries. A half hour is
-open if any entry holds it: above, the last one starts at 19:30. Opening hours don't restrict shifts.
+open if any entry holds it: above, the last one starts at 19:30. Opening hours don't restrict
+shifts.
 
 ## Limits
 - **Separate runs know nothing of each other.** Two weeks' rosters can both staff the night between
   them: one ends with Sunday's night shift, and the next begins with it. Added together, they count
   it twice, and can pass `max_per_day`. To avoid that, plan both weeks in one run.
 - **Every day has 48 half hours,** even when the clocks change. A repeated hour can't be listed
-  twice, a skipped one still needs its rows if it's open, and a shift that spans the change is really
-  an hour longer or shorter than it's shown.
+  twice, a skipped one still needs its rows if it's open, and a shift that spans the change is
+  really an hour longer or shorter than it's shown.
 
 ## How it works
 The queue is the Erlang A model: calls come at random to one line, talk time and patience are
@@ -87,9 +88,9 @@ about a minute.
 ## What's proved, and what isn't
 **Proved,** for every run that finishes:
 - A plan is only made if both files were accepted, and it's made from what was read in them.
-- A row of the forecast is skipped only if all its cells are blank. Each of the others becomes exactly
-  one half hour, with its own time, calls and averages, or the policy's where it has none or 0.
-  They're in order, with no repeat.
+- A row of the forecast is skipped only if all its cells are blank. Each of the others becomes
+  exactly one half hour, with its own time, calls and averages, or the policy's where it has none
+  or 0. They're in order, with no repeat.
 - With `open`, every open half hour from the forecast's first date to its last has a row, and no
   closed one has calls. The check refuses nothing else but a repeat, and a half hour that it names
   as missing or closed is the earliest such mistake. Without `open`, there's no gap between two rows

@@ -122,6 +122,12 @@ spec fn is_right_until(end: Int, half_hours: [HalfHour], open: [Opening]) -> Boo
   every start in first_midnight(half_hours)..end { not is_mistake(half_hours, open, start) }
 }
 
+spec fn is_first_mistake(half_hours: [HalfHour], open: [Opening], start: Int) -> Bool {
+  first_midnight(half_hours) <= start < last_midnight(half_hours)
+    and is_mistake(half_hours, open, start)
+    and is_right_until(start, half_hours, open)
+}
+
 // Returns the half hours in order of time. The policy gives the averages that a row leaves out.
 pub fn parse(text: Str, policy: Policy) -> List<HalfHour> {
   claim if succeeds {
@@ -244,15 +250,11 @@ fn check_opening(half_hours: [HalfHour], open: [Opening]) {
     == (is_in_order(half_hours) and is_right_until(last_midnight(half_hours), half_hours, open))
 
   claim if fails Mistake.missing(start) {
-    holds(open, start)
-      and is_mistake(half_hours, open, start)
-      and is_right_until(start, half_hours, open)
+    holds(open, start) and is_first_mistake(half_hours, open, start)
   }
 
   claim if fails Mistake.closed(start) {
-    not holds(open, start)
-      and is_mistake(half_hours, open, start)
-      and is_right_until(start, half_hours, open)
+    not holds(open, start) and is_first_mistake(half_hours, open, start)
   }
 
   var unchecked = clock.midnight_before(half_hours[0].start)
