@@ -13,6 +13,10 @@ None.
 7. If I give my opening hours, no plan is made while an open half hour on the forecast's dates, or
    between them, has no row.
 8. No row with calls is ever skipped.
+9. Nobody is ever given a shift that breaks one of their limits.
+10. With a team, each agent on the roster is exactly one named person's shift, with the same times
+    and breaks.
+11. Without `--team`, nothing about teams changes a plan.
 
 ## Other rules
 - The target is a share of *all* calls, answered within some seconds, in every half hour. A caller
@@ -25,9 +29,16 @@ None.
 - The roster needn't be the best there is. On a line that never closes, with tight limits, a few
   agent hours a week can be short that another roster would cover. On a small line with long shifts,
   it can roster a tenth more hours than it has to, or worse.
-- The roster counts the agents on each shift, and doesn't name them. So it knows nothing of anyone's
-  weekly hours or rest between shifts.
-- Separate runs know nothing of each other.
+- Without a team, the roster counts the agents on each shift, and doesn't name them. So it knows
+  nothing of anyone's weekly hours or rest between shifts.
+- With a team, the roster holds only shifts that somebody works. Nobody could work one more that
+  helps a short half hour, and none could be dropped without adding shortage.
+- Work is shared. A load is a week's hours divided by `max_hours`, and nobody keeps a shift that
+  someone else could take and still have a lower load than the keeper has now.
+- A shortage is spread in proportion to the need. So a team that covers under half of the need can
+  leave a half hour that needs just one agent with nobody.
+- The same files always give the same roster.
+- Separate runs know nothing of each other, nor of any shift that's worked outside them.
 - Times are the line's own clock, and every day has 48 half hours.
 - A half hour has 0 to 100,000 calls, and the average times are 1 to 86,400 seconds. Past those, the
   model's rounding could change an answer. The target's wait is 0 to 86,400 seconds.
@@ -52,3 +63,11 @@ None.
   the end of the shift, even if it begins as late as it may.
 - A shift belongs to the date that it starts on. That may be the day before the forecast begins, if
   it covers the first morning.
+- Nobody starts two shifts on one date. A shift counts whole, breaks included, in its date's week,
+  which is Monday to Sunday. Rest and days in a row carry across weeks.
+- No part of a shift, even a break, may fall on a date that its person is away. Ending at midnight
+  doesn't touch the next date.
+- A person's empty `shifts` or `days` means that they can work nothing. `null` is refused anywhere
+  in the team's file. A repeat in `shifts`, `days` or `away` is accepted, as is any date in `away`.
+- People's names, like shifts' names, are compared exactly, so "Ann" and "ann" are two people. They
+  can't have the same control characters. Of two with one name, the later is pointed out.
