@@ -39,10 +39,10 @@ pub data Opening { days: List<Weekday> = every_day, from: Hours, until: Hours }
 
 pub type Weekday = mon | tue | wed | thu | fri | sat | sun
 
-const every_day: List<Weekday> = [:mon, :tue, :wed, :thu, :fri, :sat, :sun]
+pub const every_day: List<Weekday> = [:mon, :tue, :wed, :thu, :fri, :sat, :sun]
 
-// The CSV roster prints a name as it is.
-type Name = Text
+// The CSV tables print a name as it is.
+pub type Name = Text
   where not it.is_blank(), "can't be blank", not it.has_controls(), "can't have a control character"
 
 type Length = Hours where it.minutes > 0, "can't be 0:00"

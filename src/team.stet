@@ -1,0 +1,55 @@
+// The manager's own people, and the limits on what each of them may work.
+import json { Json }
+import time { Date }
+import ./clock { Hours }
+import ./policy { Name, Shift, Weekday, every_day }
+
+pub data Team { rest: Hours, max_days_in_a_row: DayCount, people: People }
+
+pub data Person {
+  name: Name,
+  max_hours: WeeklyHours,
+  shifts: List<Text>? = none,  // None means any shift.
+  days: List<Weekday> = every_day,
+  away: List<Date> = [],
+}
+
+type People = List<Person> where not it.is_empty(), "can't be empty"
+type DayCount = Int where it >= 1
+
+pub type Tenths = Decimal(1)
+
+type WeeklyHours = Tenths
+  where 0.5 <= it <= 168 and it.units % 5 == 0, "must be from 0.5 to 168, in halves"
+
+Team is Json
+Person is Json { null_is_none = false }
+
+pub fn Person.max_minutes(self) -> Int { @max_hours.units * 6 }
+
+// Each case holds the person's position in the file.
+pub type Mistake = repeated_name(Size) | unknown_shift(Size, Text)
+
+pub Mistake is Shown {
+  fn text(self) -> Text {
+    match self {
+      :repeated_name(person) => "\"people[{person}].name\": an earlier person has the same name"
+      :unknown_shift(person, name) =>
+        "\"people[{person}].shifts\": the policy has no shift named {json.quote(name)}"
+    }
+  }
+}
+
+// A name that the format doesn't have is refused, since a misspelled "away" would lose the leave.
+pub fn parse(source: [u8], shifts: [Shift]) -> Team {
+  team = json.decode_strict<Team>(source)
+  var names = Set<Text>()
+  for i, person in team.people {
+    if not names.add(person.name) { fail Mistake.repeated_name(i) }
+    for name in person.shifts else [] {
+      if not shifts.any(shift => shift.name == name) { fail Mistake.unknown_shift(i, name) }
+    }
+  }
+
+  team
+}

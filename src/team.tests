@@ -1,0 +1,81 @@
+import ./samples { policy_with }
+
+const valid = `
+  {"rest": "11:00", "max_days_in_a_row": 5,
+   "people": [{"name": "Ann", "max_hours": 37.5, "shifts": ["Full"],
+               "days": ["mon", "tue"], "away": ["2027-01-12"]},
+              {"name": "Bo", "max_hours": 20}]}
+  `
+
+fn parsed(text: Str) -> Team {
+  parse(text, policy_with(`{"name": "Full", "length": "8:00", "starts": ["8:00"]}`).shifts)
+}
+
+// Returns the error for the valid team with one piece of its text replaced.
+fn complaint(before: Str, after: Str) -> Text {
+  _ = parsed(valid.replace(before, after)) catch e { return "{e}" }
+  "accepted"
+}
+
+test "a team is read, with no restriction where it leaves one out" {
+  team = parsed(valid)
+  expect team.rest.minutes == 660 and team.max_days_in_a_row == 5
+  [ann, bo] = team.people else panic("there are two people")
+  expect ann.max_minutes() == 2250 and ann.days == [:mon, :tue]
+  expect ann.shifts is some(["Full"]) and ann.away.map(date => "{date}") == ["2027-01-12"]
+  expect bo.max_minutes() == 1200 and bo.shifts is none and bo.days.size == 7 and bo.away.is_empty()
+}
+
+test "weekly hours are from 0.5 to 168, in halves" {
+  for hundredths in 0..17_000 by 5 {
+    outcome = complaint("37.5", "{hundredths / 100}.{(hundredths % 100).zero_pad(2)}")
+    if 50 <= hundredths <= 16_800 and hundredths % 50 == 0 {
+      expect outcome == "accepted"
+    } else {
+      expect outcome.starts_with(`"people[0].max_hours": `)
+    }
+  }
+}
+
+test "the ends of the other ranges are accepted" {
+  expect complaint("11:00", each("0:00", "0:30", "24:00")) == "accepted"
+  expect complaint(": 5,", each(": 1,", ": 9223372036854775807,")) == "accepted"
+  expect complaint(each(`"Full"`, `"mon", "tue"`, `"2027-01-12"`), "") == "accepted"
+  expect complaint("Bo", "ann") == "accepted"
+}
+
+test "a mistake is refused, and its entry is pointed out" {
+  (before, after, message) = each(
+    ("11:00", "24:30", `"rest": must be on the hour or the half hour`),
+    ("11:00", "11:15", `"rest": must be on the hour or the half hour`),
+    (`"rest": "11:00",`, "", `"rest"`),
+    (": 5,", ": 0,", `"max_days_in_a_row": must be at least 1`),
+    (": 5,", ": 2.5,", `"max_days_in_a_row"`),
+    (`"max_days_in_a_row": 5,`, "", `"max_days_in_a_row"`),
+    (": 20}", ": -1}", `"people[1].max_hours": must be from 0.5 to 168, in halves`),
+    (`, "max_hours": 20`, "", `"people[1].max_hours"`),
+    (": 20}", `: 20, "max_hours": 30}`, `"people[1]`),
+    (`"name": "Bo",`, "", `"people[1].name"`),
+    ("Bo", "Ann", `"people[1].name": an earlier person has the same name`),
+    ("Bo", " ", `"people[1].name": can't be blank`),
+    ("Bo", `B\u001bo`, `"people[1].name": can't have a control character`),
+    ("Full", "full", `"people[0].shifts": the policy has no shift named "full"`),
+    ("tue", "tuesday", `"people[0].days[1]": must be mon, tue`),
+    ("01-12", "02-30", `"people[0].away[0]"`),
+    ("away", "leave", `"people[0]`),
+    (`["Full"]`, "null", `"people[0].shifts"`),
+    (`["mon", "tue"]`, "null", `"people[0].days"`),
+    (`["2027-01-12"]`, "null", `"people[0].away"`),
+  )
+
+  expect complaint(before, after).starts_with(message)
+}
+
+test "a team has to have somebody in it, and no name that the format lacks" {
+  expect parsed(`{"rest": "11:00", "max_days_in_a_row": 5, "people": []}`) fails json.Error {
+    path: "people",
+    ..,
+  }
+
+  expect complaint(": 5,", `: 5, "pay": 1,`).ends_with("isn't allowed here")
+}
