@@ -52,6 +52,9 @@ pub fn midnight(date: Date) -> Int { date.day_number() * day }
 // Returns the midnight that begins a moment's date.
 pub fn midnight_before(moment: Int) -> Int { moment - moment.floor_mod(day) }
 
+// Returns the midnight that begins the Monday of a moment's week. 1970-01-05 was a Monday.
+pub fn week_of(moment: Int) -> Int { moment - (moment - 4 * day).floor_mod(7 * day) }
+
 pub fn date_of(moment: Int) -> Date { Date.from_day_number(moment.floor_div(day)) }
 
 pub fn time_of(moment: Int) -> Text { hours_and_minutes(moment.floor_mod(day)) }

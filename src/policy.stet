@@ -80,7 +80,7 @@ pub spec fn weekday(day: Int) -> Weekday {
   [Weekday.thu, :fri, :sat, :sun, :mon, :tue, :wed][day.floor_mod(7)]
 }
 
-fn weekday_of(date: Date) -> Weekday { Weekday.all[date.weekday() - 1] }
+pub fn weekday_of(date: Date) -> Weekday { Weekday.all[date.weekday() - 1] }
 
 pub fn Shift.runs_on(self, date: Date) -> Bool { @days.has(weekday_of(date)) }
 
