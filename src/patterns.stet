@@ -12,9 +12,9 @@ pub const horizon = 2 * slots_per_day
 // A shift, by its position in the policy, with the slots in which it and each of its breaks begin.
 pub data Pattern { shift: Size, start: Int, breaks: List<Int> }
 
-fn slots(hours: Hours) -> Int { hours.minutes / half_hour }
+pub fn slots(hours: Hours) -> Int { hours.minutes / half_hour }
 
-fn slots_touched(pause: Break) -> Int { pause.minutes.ceil_div(half_hour) }
+pub fn slots_touched(pause: Break) -> Int { pause.minutes.ceil_div(half_hour) }
 
 // One agent costs the slots that they're rostered for, breaks and all.
 pub fn Pattern.cost(self, shifts: [Shift]) -> Int { slots(shifts[@shift].length) }

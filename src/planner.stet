@@ -49,7 +49,7 @@ pub fn propose(needs: Map<Int, Size>, shifts: [Shift]) -> List<Duty> {
 }
 
 // A shift can cover a half hour from its own day or from the day before.
-fn start_dates(needs: Map<Int, Size>) -> List<Date> {
+pub fn start_dates(needs: Map<Int, Size>) -> List<Date> {
   var dates = Set<Date>()
   for start, _ in needs {
     date = clock.date_of(start)

@@ -1,0 +1,105 @@
+// Small generated lines and teams, for the tests of the search.
+import random
+import ./clock { Hours, Window }
+import ./patterns { Pattern }
+import ./policy { Break, Shift, Weekday }
+import ./roster
+import ./samples { monday }
+import ./schedule { Schedule }
+import ./team { Person, Team, Tenths }
+
+pub data Line { needs: Map<Int, Size>, shifts: List<Shift>, team: Team }
+
+fn hours(slots: Int) -> Hours { Hours { minutes: 30 * slots } }
+
+fn window(first: Int, last: Int) -> Window { Window { first: hours(first), last: hours(last) } }
+
+fn one_of(edit rng: random.Rng, choices: [Int]) -> Int { choices[rng.below(choices.size)] }
+
+fn most_days(edit rng: random.Rng) -> List<Weekday> {
+  var days = List<Weekday>()
+  for day in Weekday.all {
+    if rng.chance(0.85) { days.push(day) }
+  }
+
+  days
+}
+
+fn any_shift(edit rng: random.Rng, name: Text) -> Shift {
+  length = one_of(edit rng, [1, 2, 6, 16, 24, 47, 48])
+  first = one_of(edit rng, [0, 16, 24, 46])
+  breaks: List<Break> = [
+    Break { minutes: 15, after: window(0, 1) },
+    Break { minutes: 40, after: window(2, 4) },
+  ]
+
+  Shift {
+    name,
+    length: hours(length),
+    starts: [window(first, first + 1), window(32, 32)],
+    days: most_days(edit rng),
+    max_per_day: if rng.chance(0.4) { Size(rng.below(3)) } else { none },
+    breaks: if length >= 6 { breaks.first_items(rng.below(3)) } else { [] },
+  }
+}
+
+fn any_person(edit rng: random.Rng, name: Text, first: Int) -> Person {
+  Person {
+    name,
+    max_hours: Tenths.units(5 * one_of(edit rng, [1, 3, 16, 32, 75, 96, 336])),
+    shifts: if rng.chance(0.3) { ["A"] } else { none },
+    days: most_days(edit rng),
+    away: List.filled_by(rng.below(3), _ => clock.date_of(first + rng.below(8) * clock.day)),
+  }
+}
+
+// Up to four people, and some of the seven dates from a Thursday, so that two weeks meet.
+pub fn any_line(seed: u32) -> Line {
+  var rng = random.new(seed), needs = Map<Int, Size>()
+  first = monday("0:00") + (3 + 7 * one_of(edit rng, [0, -3000])) * clock.day
+  for day in 0..7 {
+    if day > 0 and rng.chance(0.3) { continue }
+    from = one_of(edit rng, [0, 14, 30, 44])
+    for slot in from..min(from + one_of(edit rng, [4, 20, 48]), 48) {
+      needs[first + day * clock.day + 30 * slot] = rng.below(3)
+    }
+  }
+
+  Line {
+    needs,
+    shifts: [any_shift(edit rng, "A"), any_shift(edit rng, "B")],
+    team: Team {
+      rest: hours(one_of(edit rng, [0, 1, 22, 48])),
+      max_days_in_a_row: one_of(edit rng, [1, 2, 5, Int.max_value()]),
+      people: List.filled_by(1 + rng.below(4), i => any_person(edit rng, "P{i}", first)),
+    },
+  }
+}
+
+// Lists every start of every shift, with every placing of its breaks.
+pub fn Line.patterns(self) -> List<Pattern> {
+  var patterns = List<Pattern>()
+  for shift, rule in @shifts {
+    var offsets: List<List<Int>> = [[]]
+    for pause in rule.breaks {
+      offsets = offsets.flat_map(earlier => List.filled_by(48, slot => slot)
+        .filter(slot => pause.after.has(30 * slot))
+        .map(slot => earlier + [Int(slot)]))
+    }
+
+    for start in 0..48 {
+      if not rule.may_start_at(30 * start) { continue }
+      for breaks in offsets {
+        patterns.push(Pattern { shift, start, breaks: breaks.map(offset => start + offset) })
+      }
+    }
+  }
+
+  patterns
+}
+
+// Asks the same checks that a plan has to pass.
+pub fn Line.permits(self, schedules: [Schedule]) -> Bool {
+  schedules.all(each => each.is_within_limits(@team))
+    and roster.is_permitted(schedule.duties(schedules, @shifts), @shifts)
+}
