@@ -104,6 +104,13 @@ pub fn Board.day_count(self) -> Size { @days.size }
 
 pub fn Board.stint(self, person: Int, day: Int) -> Stint? { @members[person].stints[day] }
 
+// Returns the share of their limit that the person would work in this day's week, with some more
+// slots. These are ratios of small whole numbers, so as floats they still compare exactly.
+pub fn Board.load(self, person: Int, day: Int, more_slots: Int) -> F64 {
+  member = @members[person]
+  F64(member.slots_worked[@days[day].week] + more_slots) / F64(member.max_slots)
+}
+
 // Returns true if the person could start a shift of this kind and length on this day, at some time.
 pub fn Board.is_free_for(self, person: Int, day: Int, shift: Int, length: Int) -> Bool {
   member = @members[person]

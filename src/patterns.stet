@@ -69,10 +69,24 @@ pub fn Worth.of_pattern(self, pattern: Pattern, shifts: [Shift]) -> F64 {
 // Returns the way to work this shift that covers the most worth. A shift's breaks can't overlap,
 // so each is placed by itself, and their combinations are never listed.
 pub fn Worth.best_pattern(self, shifts: [Shift], index: Size) -> Pattern {
+  @best_pattern_between(shifts, index, 0, horizon) else panic("a shift has a start")
+}
+
+// The same, of the ways that lie between two slots, if there are any.
+pub fn Worth.best_pattern_between(
+  self,
+  shifts: [Shift],
+  index: Size,
+  from: Int,
+  until: Int,
+) -> Pattern? {
   shift = shifts[index]
   var best_start = 0, best_worth = -F64.infinity()
   for window in shift.starts {
-    for start in slots(window.first)..=slots(window.last) {
+    for start in max(slots(window.first), from)..=min(
+      slots(window.last),
+      until - slots(shift.length),
+    ) {
       var worth = @of_stretch(start, slots(shift.length))
       for pause in shift.breaks {
         worth -= @of_stretch(@cheapest_break(start, pause), slots_touched(pause))
@@ -85,6 +99,7 @@ pub fn Worth.best_pattern(self, shifts: [Shift], index: Size) -> Pattern {
     }
   }
 
+  if best_worth == -F64.infinity() { return none }
   breaks = shift.breaks.map(pause => @cheapest_break(best_start, pause))
   Pattern { shift: index, start: best_start, breaks }
 }

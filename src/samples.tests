@@ -17,7 +17,10 @@ pub fn policy_with(shifts: Str) -> Policy {
 pub fn team_with(people: Str) -> Team {
   shift = `{"name": "A", "length": "1:00", "starts": ["8:00"]}`
   shifts = policy_with(shift + "," + shift.replace("A", "B")).shifts
-  team.parse(`{"rest": "11:00", "max_days_in_a_row": 5, "people": [` + people + "]}", shifts) catch e {
+  team.parse(
+    `{"rest": "11:00", "max_days_in_a_row": 5, "people": [` + people + "]}",
+    shifts,
+  ) catch e {
     panic("a sample isn't valid: {e}")
   }
 }

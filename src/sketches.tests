@@ -82,9 +82,12 @@ pub fn Line.patterns(self) -> List<Pattern> {
   for shift, rule in @shifts {
     var offsets: List<List<Int>> = [[]]
     for pause in rule.breaks {
-      offsets = offsets.flat_map(earlier => List.filled_by(48, slot => slot)
-        .filter(slot => pause.after.has(30 * slot))
-        .map(slot => earlier + [Int(slot)]))
+      offsets = offsets.flat_map(
+        earlier => List
+          .filled_by(48, slot => slot)
+          .filter(slot => pause.after.has(30 * slot))
+          .map(slot => earlier + [Int(slot)])
+      )
     }
 
     for start in 0..48 {
