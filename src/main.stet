@@ -1,4 +1,4 @@
-// staffing FORECAST POLICY [--csv roster|waits]
+// staffing FORECAST POLICY [--team TEAM] [--csv roster|waits|people|hours]
 //
 // Prints a roster for a support line, with its predicted waits and the half hours it leaves short.
 import cli
@@ -8,16 +8,22 @@ import ./forecast
 import ./plan { Plan }
 import ./policy
 import ./report
+import ./team
 
 // Works out the agents needed for a forecast of calls, and covers that need with shifts. Exits
 // with 1 if the roster leaves a half hour short.
 data Options {
   forecast: cli.File,  // CSV with the columns date, time and calls
   policy: cli.File,    // JSON with the target and the permitted shifts
+  team: cli.File?,     // JSON with your people and their limits, to put a name on every shift
   csv: report.Sheet?,  // print one table as CSV, with any short half hours on standard error
 }
+  where team is not none or not (csv is some(:people | :hours)),
+    "--csv people and --csv hours need --team"
 
-Options is cli.Cli { forecast as "FORECAST", policy as "POLICY", csv as "--csv" }
+Options is cli.Cli {
+  forecast as "FORECAST", policy as "POLICY", team as "--team TEAM", csv as "--csv"
+}
 
 // The ways that a run can fail. Each one holds the message for the user.
 type Failure = bad_input(Text) | write_failed(Text)
@@ -28,7 +34,7 @@ fn read(file: cli.File) -> Text {
 
 fn make_plan(options: Options) -> Plan {
   // A plan is only made from what both files were accepted as.
-  claim before Plan.new(planned, followed) {
+  claim before Plan.new(planned, followed, _) {
     any read(file) returned text {
       identical(file, options.policy)
         and policy.parse(text) returns parsed
@@ -48,7 +54,10 @@ fn make_plan(options: Options) -> Plan {
     fail Failure.bad_input("{options.forecast}: {e}")
   }
 
-  Plan(half_hours, rules)
+  file = options.team else return Plan(half_hours, rules)
+  team_text = read(file)
+  staff = team.parse(team_text, rules.shifts) catch e { fail Failure.bad_input("{file}: {e}") }
+  Plan(half_hours, rules, staff)
 }
 
 fn run(options: Options) -> u8 {

@@ -5,12 +5,16 @@ import ./planner
 import ./policy { Policy }
 import ./queue { Prediction, Traffic }
 import ./roster { Duty, agents_throughout }
+import ./schedule { Schedule }
+import ./team { Team }
+import ./team_planner
 
 pub data Staffing { start: Int, traffic: Traffic, needed: Size, cover: Size }
 
 pub type Plan {
   pub readonly target: Target,
   pub readonly duties: List<Duty>,
+  pub readonly schedules: List<Schedule>?,  // This is none if there's no team.
   pub readonly half_hours: List<Staffing>,
 }
   // Only agents who are on the phones for all of a half hour count as its cover.
@@ -18,7 +22,7 @@ pub type Plan {
     half_hour.cover == agents_throughout(@duties, half_hour.start)
   }
 
-pub fn Plan.new(forecast: [HalfHour], policy: Policy) -> Plan {
+pub fn Plan.new(forecast: [HalfHour], policy: Policy, team: Team? = none) -> Plan {
   // Needs are looked up by their starts, so a repeated start would get another row's.
   proved require is_in_order(forecast)
 
@@ -43,7 +47,13 @@ pub fn Plan.new(forecast: [HalfHour], policy: Policy) -> Plan {
     needs[half_hour.start] = need.agents_needed(half_hour.traffic, policy.target)
   }
 
-  duties = planner.propose(needs, policy.shifts)
+  schedules = team.map(people => checked_schedules(needs, policy, people))
+  duties = if schedules is some(named) {
+    schedule.duties(named, policy.shifts)
+  } else {
+    planner.propose(needs, policy.shifts)
+  }
+
   if not roster.is_permitted(duties, policy.shifts) { panic("the roster breaks the policy") }
 
   half_hours = forecast.map(half_hour => Staffing {
@@ -53,7 +63,16 @@ pub fn Plan.new(forecast: [HalfHour], policy: Policy) -> Plan {
     cover: roster.cover(duties, half_hour.start),
   })
 
-  Plan { target: policy.target, duties, half_hours }
+  Plan { target: policy.target, duties, schedules, half_hours }
+}
+
+fn checked_schedules(needs: Map<Int, Size>, policy: Policy, team: Team) -> List<Schedule> {
+  schedules = team_planner.propose(needs, policy.shifts, team)
+  if not schedules.all(each => each.is_within_limits(team)) {
+    panic("a shift breaks a person's limits")
+  }
+
+  schedules
 }
 
 // Returns every half hour that the roster leaves short, in order, and no other.

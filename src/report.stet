@@ -1,10 +1,12 @@
 // Turns a plan into tables for the manager.
 import csv
+import time { DayNumber }
 import unicode { Align }
 import ./clock
 import ./need
 import ./plan { Plan, Staffing }
 import ./roster { Span }
+import ./schedule { Schedule }
 
 // The first row is the header.
 type Table { rows: List<List<Text>>, alignments: List<Align> }
@@ -24,23 +26,28 @@ fn Table.section(self, title: Str) -> Text {
 pub fn full_text(plan: Plan) -> Text {
   target = plan.target
   percent = target.percent.text().without_trailing_zeros()
-  sections: List<Text> = [
+  var sections: List<Text> = [
     "Target: {percent}% of calls answered within {target.within_seconds} seconds\n",
     roster_table(plan).section("Roster"),
-    waits_table(plan).section("Predicted waits"),
-    shortfalls_text(plan),
-    summary(plan),
   ]
 
+  if plan.schedules is some(schedules) {
+    sections.push(people_table(schedules).section("People"))
+    sections.push(hours_table(schedules).section("Hours"))
+  }
+
+  sections += [waits_table(plan).section("Predicted waits"), shortfalls_text(plan), summary(plan)]
   sections.join("\n")
 }
 
-pub type Sheet = roster | waits
+pub type Sheet = roster | waits | people | hours
 
 pub fn csv_text(plan: Plan, sheet: Sheet) -> Text {
   chosen = match sheet {
     :roster => roster_table(plan)
     :waits => waits_table(plan)
+    :people => people_table(plan.schedules else panic("this sheet needs a team"))
+    :hours => hours_table(plan.schedules else panic("this sheet needs a team"))
   }
 
   var writer = csv.Writer.for_people(',', line_ending: :lf)
@@ -80,13 +87,61 @@ fn roster_table(plan: Plan) -> Table {
     ("Breaks", :left),
   ])
   for duty in plan.duties {
-    breaks = duty.breaks.map(pause => times(pause)).join(" ")
-    table.rows.push(
-      when(duty.hours.start) + [clock.time_of(duty.hours.end), duty.shift, "{duty.agents}", breaks]
-    )
+    table.rows.push(date_and_times(duty.hours) + [duty.shift, "{duty.agents}", times(duty.breaks)])
   }
 
   table
+}
+
+fn people_table(schedules: [Schedule]) -> Table {
+  var table = Table([
+    ("Name", :left),
+    ("Date", :left),
+    ("Start", :left),
+    ("End", :left),
+    ("Shift", :left),
+    ("Breaks", :left),
+  ])
+  for schedule in schedules {
+    for work in schedule.works {
+      table.rows.push(
+        [schedule.person.name] + date_and_times(work.hours) + [work.shift, times(work.breaks)]
+      )
+    }
+  }
+
+  table
+}
+
+fn hours_table(schedules: [Schedule]) -> Table {
+  var table = Table([
+    ("Name", :left),
+    ("Week", :left),
+    ("Shifts", :right),
+    ("Hours", :right),
+    ("Limit", :right),
+  ])
+
+  weeks =
+    Set.of(schedules.flat_map(schedule => schedule.works.map(work => work.week()))).keys().sorted()
+  for schedule in schedules {
+    for week in weeks {
+      table.rows.push([
+        schedule.person.name,
+        monday_text(week),
+        "{schedule.works.count(work => work.week() == week)}",
+        hours(schedule.minutes_in(week)),
+        hours(schedule.person.max_minutes()),
+      ])
+    }
+  }
+
+  table
+}
+
+// The calendar begins on a Saturday, so its first week's Monday isn't a Date.
+fn monday_text(week: Int) -> Text {
+  if DayNumber.of(week / clock.day) is none { "-0001-12-27" } else { "{clock.date_of(week)}" }
 }
 
 fn waits_table(plan: Plan) -> Table {
@@ -130,6 +185,10 @@ fn when(moment: Int) -> List<Text> { ["{clock.date_of(moment)}", clock.time_of(m
 
 fn counts(half_hour: Staffing) -> List<Text> { ["{half_hour.needed}", "{half_hour.cover}"] }
 
-fn times(span: Span) -> Text { "{clock.time_of(span.start)}-{clock.time_of(span.end)}" }
+fn date_and_times(span: Span) -> List<Text> { when(span.start) + [clock.time_of(span.end)] }
+
+fn times(breaks: [Span]) -> Text {
+  breaks.map(pause => "{clock.time_of(pause.start)}-{clock.time_of(pause.end)}").join(" ")
+}
 
 fn hours(minutes: Int) -> Text { "{F64(minutes) / 60.0}" }
