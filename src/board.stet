@@ -43,7 +43,7 @@ data Day { date: Date, first_slot: Int, week: Int, room: List<Int> }
 
 data Member {
   max_slots: Int,
-  may_work: List<Bool>,     // By shift.
+  shifts: List<Int>,
   latest_end: List<Int>,    // By day. It's 0 if they can't start on it.
   stints: List<Stint?>,     // By day.
   slots_worked: List<Int>,  // By week.
@@ -77,7 +77,9 @@ pub fn Board.new(needs: Map<Int, Size>, shifts: [Shift], team: Team) -> Board {
   need.grow_by(slots_per_day, 0)
   members = team.people.map(person => Member {
     max_slots: person.max_minutes() / half_hour,
-    may_work: shifts.map(shift => person.shifts.map(names => names.has(shift.name)) else true),
+    shifts: List
+      .filled_by(shifts.size, i => Int(i))
+      .filter(i => person.shifts.map(names => names.has(shifts[i].name)) else true),
     latest_end: days.map(day => latest_end(person, day.date)),
     stints: List.filled(days.size, none),
     slots_worked: List.filled(weeks.size, 0),
@@ -102,6 +104,10 @@ pub fn Board.people(self) -> Size { @members.size }
 
 pub fn Board.day_count(self) -> Size { @days.size }
 
+pub fn Board.shifts_of(self, person: Int) -> [Int] { @members[person].shifts }
+
+pub fn Board.slots_worked(self) -> Int { @members.sum(member => member.slots_worked.sum()) }
+
 pub fn Board.stint(self, person: Int, day: Int) -> Stint? { @members[person].stints[day] }
 
 // Returns the share of their limit that the person would work in this day's week, with some more
@@ -115,7 +121,7 @@ pub fn Board.load(self, person: Int, day: Int, more_slots: Int) -> F64 {
 pub fn Board.is_free_for(self, person: Int, day: Int, shift: Int, length: Int) -> Bool {
   member = @members[person]
   member.stints[day] is none
-    and member.may_work[shift]
+    and member.shifts.has(shift)
     and length <= member.latest_end[day]
     and @days[day].room[shift] > 0
     and member.slots_worked[@days[day].week] + length <= member.max_slots

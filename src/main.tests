@@ -459,6 +459,51 @@ test "work is shared by people's limits" with scenarios {
   })
 }
 
+test "a week's hours go where they help most, and start again on Monday" with scenarios {
+  rows = "2027-01-16,08:00,1\n2027-01-16,08:30,0\n" + mornings([17, 18], 1)
+  with_tool(() => {
+    outcome = run_team(rows, early, `{"name": "A", "max_hours": 1.5}`, "--csv people")
+    expect outcome.exit_code == 1 and outcome.stdout == """
+      Name,Date,Start,End,Shift,Breaks
+      A,2027-01-17,08:00,09:00,Early,
+      A,2027-01-18,08:00,09:00,Early,
+
+      """
+  })
+}
+
+test "the day off that ends a run of days is the quietest" with scenarios {
+  rows = mornings([16, 17, 19], 1) + "\n2027-01-18,08:00,1\n2027-01-18,08:30,0"
+  with_tool(() => {
+    outcome = run_team(rows, early, `{"name": "A", "max_hours": 40}`, "--csv waits", in_a_row: 2)
+    expect outcome.exit_code == 1 and outcome.stdout == """
+      Date,Time,Calls,Needed,Cover,In time %,Give up %,Wait s
+      2027-01-16,08:00,1.0,1,1,88.69,8.89,2.4
+      2027-01-16,08:30,1.0,1,1,88.69,8.89,2.4
+      2027-01-17,08:00,1.0,1,1,88.69,8.89,2.4
+      2027-01-17,08:30,1.0,1,1,88.69,8.89,2.4
+      2027-01-18,08:00,1.0,1,0,0.00,100.00,
+      2027-01-18,08:30,0.0,0,0,,,
+      2027-01-19,08:00,1.0,1,1,88.69,8.89,2.4
+      2027-01-19,08:30,1.0,1,1,88.69,8.89,2.4
+
+      """
+  })
+}
+
+test "a team's shortage is spread over the days" with scenarios {
+  people = `{"name": "A", "max_hours": 1}, {"name": "B", "max_hours": 1, "days": ["mon"]}`
+  with_tool(() => {
+    outcome = run_team(mornings([11, 12], 4), early, people, "--csv people")
+    expect outcome.exit_code == 1 and outcome.stdout == """
+      Name,Date,Start,End,Shift,Breaks
+      A,2027-01-12,08:00,09:00,Early,
+      B,2027-01-11,08:00,09:00,Early,
+
+      """
+  })
+}
+
 test "a mistake in the team names its file and its entry" with scenarios {
   people = `{"name": "A", "max_hours": 40}, {"name": "B", "max_hours": 40, "shifts": ["Erly"]}`
   with_tool(() => {

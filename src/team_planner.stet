@@ -1,5 +1,6 @@
 // Fits shifts to the need and to a team's people. Nothing here is trusted: schedule.stet checks
 // their limits, and roster.stet checks the policy.
+import ./annealing
 import ./board { Board, Stint }
 import ./patterns { Pattern, Worth, slots, slots_per_day }
 import ./policy { Shift }
@@ -7,9 +8,15 @@ import ./schedule { Schedule }
 import ./team { Team }
 
 // Returns a schedule for each person, in the team's order. `needs` has the agents for each half
-// hour, by its start.
-pub fn propose(needs: Map<Int, Size>, shifts: [Shift], team: Team) -> List<Schedule> {
-  var board = Board(needs, shifts, team)
+// hour, by its start. A test can set `steps`, for a shorter search.
+pub fn propose(
+  needs: Map<Int, Size>,
+  shifts: [Shift],
+  team: Team,
+  steps: Int? = none,
+) -> List<Schedule> {
+  empty = Board(needs, shifts, team)
+  var board = annealing.improve(empty, shifts, steps else annealing.steps_per_round(empty))
   settle(edit board, shifts)
   board.schedules(shifts, team)
 }

@@ -68,7 +68,9 @@ fn Line.expect_settled(self, schedules: [Schedule]) {
 test "it keeps every limit, and no shift could be added, dropped or better shared" (seed: u32) {
   set_time_limit(120s)
   line = any_line(seed)
-  line.expect_settled(propose(line.needs, line.shifts, line.team))
+
+  // That doesn't depend on how far the search got.
+  line.expect_settled(propose(line.needs, line.shifts, line.team, steps: each(0, 3)))
 }
 
 test "the first and last days of the calendar can be planned in one run" {
