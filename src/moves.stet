@@ -11,11 +11,15 @@ import ./clock
 data Kind { length: Int, starts: List<Int>, pauses: List<Pause> }
 data Pause { earliest: Int, choices: Int, bits: u64 }
 
+// What a person had on a day, before a change that may be undone.
+data Undo { person: Int, day: Int, stint: Stint? }
+
 pub type Search {
   pub board: Board,
   pub prices: Prices,
   pub temperature: F64 = 0.0,
   kinds: List<Kind>,
+  undos: List<Undo> = [],
   rng: random.Rng = random.new(0),  // A fixed seed, so that the same files give the same roster.
 }
 
@@ -40,10 +44,14 @@ pub fn Search.step(edit self) {
   person = @below(@board.people())
   day = @below(@board.day_count())
   if @board.shifts_of(person).is_empty() { return }
-  if @board.stint(person, day) is some(stint) {
-    @alter(person, day, stint)
-  } else {
-    @add(person, day)
+  match @below(20) {
+    0..=3 => @trade(person, day)
+    4..=6 => @rebuild(person, day)
+    else => if @board.stint(person, day) is some(stint) {
+      @alter(person, day, stint)
+    } else {
+      @add(person, day)
+    }
   }
 }
 
@@ -108,6 +116,80 @@ fn Search.replace(
     @board.give(person, new_day, other)
   } else {
     @board.give(person, day, stint)
+  }
+}
+
+// Two people swap what they do on one or two days. That keeps the cover, but can free one of them.
+fn Search.trade(edit self, person: Int, day: Int) {
+  partner = @below(@board.people())
+  if partner == person { return }
+
+  @undos.clear()
+  for each in [person, partner] { @clear(each, day) }
+  if @below(2) == 0 and @day_near(day) is some(other) and other != day {
+    for each in [person, partner] { @clear(each, other) }
+  }
+
+  for i in 0..@undos.size {
+    had = @undos[i]
+    stint = had.stint else continue
+    taker = if had.person == person { partner } else { person }
+    if not @board.can_take(taker, had.day, stint) { return @undo() }
+    @board.give(taker, had.day, stint)
+  }
+}
+
+// Clears up to three of a person's days, and fills them and some others afresh. That can trade one
+// long shift for two short ones, where either change alone would lose too much or break a limit.
+fn Search.rebuild(edit self, person: Int, day: Int) {
+  @undos.clear()
+  var gain = 0.0
+  for i in 0..=@below(3) {
+    other = if i == 0 { day } else { @day_near(day) else continue }
+    stint = @board.stint(person, other) else continue
+    gain -= @gain(other, stint, stint.on_phones)
+    @clear(person, other)
+  }
+
+  // A cleared day isn't always filled again, or a day off could never move into a run of days.
+  cleared = @undos.size
+  for i in 0..cleared + 4 {
+    other = if i < cleared and @below(4) > 0 { @undos[i].day } else { @day_near(day) else continue }
+    (stint, more) = @good_stint(person, other) else continue
+    @clear(person, other)
+    @board.give(person, other, stint)
+    gain += more
+  }
+
+  if not @accepts(gain) { @undo() }
+}
+
+// Returns the best of three tries at one of a person's shifts, and its gain, unless they all lose.
+fn Search.good_stint(edit self, person: Int, day: Int) -> (Stint, F64)? {
+  shift = @any_shift(person)
+  if not @board.is_free_for(person, day, shift, @kinds[shift].length) { return none }
+  var best: Stint? = none, best_gain = -@temperature
+  for _ in 0..3 {
+    stint = @with_breaks(day, shift, @any_start(shift), 0)
+    gain = @gain(day, stint, 0)
+    if gain > best_gain and @board.can_take(person, day, stint) {
+      best = stint
+      best_gain = gain
+    }
+  }
+
+  (try best, best_gain)
+}
+
+fn Search.clear(edit self, person: Int, day: Int) {
+  stint = @board.release(person, day)
+  @undos.push(Undo { person, day, stint })
+}
+
+fn Search.undo(edit self) {
+  while @undos.pop() is some(had) {
+    _ = @board.release(had.person, had.day)
+    if had.stint is some(stint) { @board.give(had.person, had.day, stint) }
   }
 }
 

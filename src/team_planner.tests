@@ -1,9 +1,10 @@
+import random
 import time { Date }
 import ./roster
 import ./samples { monday, policy_with, team_with }
 import ./schedule { Work }
 import ./sketches { Line, any_line }
-import ./clock
+import ./clock { Hours }
 
 fn Line.missing(self, schedules: [Schedule]) -> Int {
   duties = schedule.duties(schedules, @shifts)
@@ -90,4 +91,99 @@ test "with no shifts, or no calls, nobody works" {
   schedules =
     propose(needs, policy_with(shift).shifts, team_with(`{"name": "Ann", "max_hours": 8}`))
   expect schedules.size == 1 and schedules[0].works.is_empty()
+}
+
+// Gives the half hours from 8:00 these needs on each day from Monday.
+fn daily_needs(days: [List<Int>]) -> Map<Int, Size> {
+  var needs = Map<Int, Size>()
+  for day, agents in days {
+    for slot, need in agents { needs[monday("8:00") + day * clock.day + 30 * slot] = need }
+  }
+
+  needs
+}
+
+test "two short shifts replace a long one that would leave some hours unused" {
+  shifts = `{"name": "A", "length": "8:00", "starts": ["8:00"]}, {"name": "B", "length": "5:00", "starts": ["8:00"]}`
+  needs = daily_needs(List.filled(7, List.filled(16, 9)))
+  people = List.filled_by(8, i => `{"max_hours": 36, "name": "P` + "{i}\"}").join(",")
+  for each in propose(needs, policy_with(shifts).shifts, team_with(people)) {
+    expect each.works.map(work => work.shift).sorted().join("") == "AABBBB"
+  }
+}
+
+test "a small team spreads its hours over the whole week, in proportion to the need" {
+  shifts = policy_with(`{"name": "A", "length": "8:00", "starts": ["8:00"]}`).shifts
+  needs = daily_needs(List.filled(7, List.filled(16, each(4, 16, 400))))
+  people = List.filled_by(7, i => `{"max_hours": 16, "name": "P` + "{i}\"}").join(",")
+  expect schedule.duties(propose(needs, shifts, team_with(people)), shifts).map(duty => duty.agents)
+    == List.filled(7, Size(2))
+
+  uneven = daily_needs([8, 4, 4, 4, 4, 2, 2].map(need => List.filled(16, need)))
+  expect schedule.duties(propose(uneven, shifts, team_with(people)), shifts)
+      .map(duty => Int(duty.agents))
+    == [4, 2, 2, 2, 2, 1, 1]
+}
+
+test "a whole day's shift is worked for the sake of one half hour" {
+  shifts = policy_with(`{"name": "A", "length": "24:00", "starts": ["8:00"]}`).shifts
+  schedules = propose(daily_needs([[1]]), shifts, team_with(`{"name": "Ann", "max_hours": 24}`))
+  expect schedules[0].works.size == 1
+}
+
+// The aims in order. No need here is above 3, so sixths keep the spread exact.
+fn Line.cost(self, schedules: [Schedule]) -> (Int, Int, Int) {
+  duties = schedule.duties(schedules, @shifts)
+  spreads = @needs.map((start, need) => {
+    lack = need - roster.cover(duties, start)
+    if lack > 0 { 6 * lack * lack / need } else { 0 }
+  })
+
+  (@missing(schedules), spreads.sum(), duties.sum(duty => duty.agents * duty.hours.minutes()))
+}
+
+// Tries every permitted way of adding these (person, work) choices.
+fn Line.least_cost(self, schedules: [Schedule], choices: [(Int, Work)]) -> (Int, Int, Int) {
+  var least = @cost(schedules)
+  for i, choice in choices {
+    more = with_work(schedules, choice.0, choice.1)
+    if @permits(more) { least = min(least, @least_cost(more, choices[i + 1..])) }
+  }
+
+  least
+}
+
+test "on 200 tiny lines, no roster is better by the aims" {
+  set_time_limit(120s)
+  var rng = random.new(each(0..200))
+  kinds = `
+    {"name": "A", "length": "1:30", "starts": ["8:00-8:30"], "max_per_day": 1,
+     "breaks": [{"minutes": 30, "after": "0:30-1:00"}]},
+    {"name": "B", "length": "0:30", "starts": ["8:00", "9:30"]},
+    {"name": "C", "length": "2:00", "starts": ["8:00"], "days": ["mon", "wed"]}
+    `
+  limits = ["", `, "shifts": ["A"]`, `, "days": ["mon", "tue"]`, `, "away": ["2027-01-12"]`]
+  people = List.filled_by(2, i => {
+    `{"name": "P` + "{i}\", \"max_hours\": {F64(1 + rng.below(8)) / 2.0}{limits[rng.below(4)]}}"
+  })
+
+  line = Line {
+    needs: daily_needs(List.filled_by(3, _ => List.filled_by(4, _ => rng.below(4)))),
+    shifts: policy_with(kinds).shifts,
+    team: Team {
+      ..team_with(people.join(",")),
+      rest: Hours { minutes: 30 * (43 + rng.below(4)) },
+      max_days_in_a_row: 1 + rng.below(3),
+    },
+  }
+
+  works = line.conceivable_works().filter(work => work.hours.start > monday("0:00"))
+  choices = works.flat_map(work => [(0, work), (1, work)])
+  nobody = line.team.people.map(person => Schedule { person, works: [] })
+  expect line.cost(propose(line.needs, line.shifts, line.team)) == line.least_cost(nobody, choices)
+}
+
+test "the same line always gives the same roster" {
+  line = any_line(u32(each(0..5)))
+  expect propose(line.needs, line.shifts, line.team) == propose(line.needs, line.shifts, line.team)
 }
