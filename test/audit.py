@@ -41,8 +41,8 @@ def run(*options):
     return subprocess.run(command, capture_output=True, text=True)
 
 
-def sheet(name):
-    done = run("--csv", name)
+def sheet(name, *options):
+    done = run("--csv", name, *options)
     assert done.returncode == (1 if done.stderr else 0), done.stderr
     return list(csv.DictReader(io.StringIO(done.stdout))), done.stderr
 
@@ -116,10 +116,10 @@ def check_model(printed, row, policy):
         assert abs(expected.wait - float(wait)) <= 0.05 + error * expected.wait, (printed, expected)
 
 
-def audit(forecast, policy):
+def audit(forecast, policy, *options):
     """Checks both CSV tables and the list of short half hours, and returns all three."""
     write_inputs(forecast, policy)
-    (roster, listing), (waits, same_listing) = sheet("roster"), sheet("waits")
+    (roster, listing), (waits, same_listing) = sheet("roster", *options), sheet("waits", *options)
     assert listing == same_listing and len(waits) == len(forecast)
     check_permitted(roster, policy["shifts"])
     agents = agents_by_minute(roster)
@@ -135,7 +135,7 @@ def audit(forecast, policy):
     return roster, waits, short
 
 
-def check_report(target, roster, waits, short):
+def check_report(target, roster, waits, short, team_tables=(), options=()):
     """Checks that the full report has just the tables that were audited, and their totals."""
     def section(title, rows):
         if not rows:
@@ -150,12 +150,13 @@ def check_report(target, roster, waits, short):
     expected = [
         f"Target: {target['percent']}% of calls answered within {target['within_seconds']} seconds",
         *section("Roster", roster),
+        *[line for table in team_tables for line in section(*table)],
         *section("Predicted waits", waits),
         *section("Short half hours", shortfalls),
         f"Shifts: {agents}. Agent hours: {rostered:.10g} rostered, {needed:.10g} needed, {missing:.10g} short.",
     ]
 
-    done = run()
+    done = run(*options)
     assert (done.returncode, done.stderr) == (1 if short else 0, ""), done
     assert [line.split() for line in done.stdout.splitlines() if line] == [line.split() for line in expected], done
 
@@ -212,20 +213,21 @@ def round_the_clock(handle, patience, limit):
     }
 
 
-month = [Row(round((200 + 190 * math.sin(slot * math.tau / 48)) * (1 - slot // 48 % 7 / 10), 1))
-         for slot in range(31 * 48)]
+if __name__ == "__main__":
+    month = [Row(round((200 + 190 * math.sin(slot * math.tau / 48)) * (1 - slot // 48 % 7 / 10), 1))
+             for slot in range(31 * 48)]
 
-# After the first week, some rows have their own handling time, their own patience, or both.
-for slot in range(7 * 48, len(month)):
-    month[slot] = month[slot]._replace(handle=["", 150, 312.5][slot % 3], patience=["", 20, "", 600][slot % 4])
+    # After the first week, some rows have their own handling time, their own patience, or both.
+    for slot in range(7 * 48, len(month)):
+        month[slot] = month[slot]._replace(handle=["", 150, 312.5][slot % 3], patience=["", 20, "", 600][slot % 4])
 
-roster, waits, short = audit(month, round_the_clock(240, 90, 45))
-assert 0 < len(short) < len(month) / 2
+    roster, waits, short = audit(month, round_the_clock(240, 90, 45))
+    assert 0 < len(short) < len(month) / 2
 
-roster, waits, short = audit([Row(100_000)] * 48, round_the_clock(86_400, 86_400, 100_000_000))
-assert not short and all(4_800_000 < int(row["Needed"]) < 4_801_000 for row in waits)
+    roster, waits, short = audit([Row(100_000)] * 48, round_the_clock(86_400, 86_400, 100_000_000))
+    assert not short and all(4_800_000 < int(row["Needed"]) < 4_801_000 for row in waits)
 
-for seed in range(40):
-    print("line", seed)
-    forecast, policy = random_line(random.Random(seed))
-    check_report(policy["target"], *audit(forecast, policy))
+    for seed in range(40):
+        print("line", seed)
+        forecast, policy = random_line(random.Random(seed))
+        check_report(policy["target"], *audit(forecast, policy))
