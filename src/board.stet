@@ -182,7 +182,7 @@ fn Board.count(edit self, person: Int, day: Int, stint: Stint, agents: Int) {
 }
 
 pub fn Board.schedules(self, shifts: [Shift], team: Team) -> List<Schedule> {
-  List.filled_by(@members.size, i => {
+  List.filled_by(team.people.size, i => {
     var works = List<Work>()
     for day, cell in @members[i].stints {
       stint = cell else continue

@@ -47,6 +47,20 @@ fn make_plan(options: Options) -> Plan {
       }
   }
 
+  // If a team's file is given, the plan is for what that was accepted as.
+  claim before Plan.new(_, followed, named) {
+    if options.team is some(given) {
+      any read(file) returned text {
+        identical(file, given)
+          and team.parse(text, followed.shifts) returns parsed
+          and named is some(staff)
+          and identical(parsed, staff)
+      }
+    } else {
+      named is none
+    }
+  }
+
   policy_text = read(options.policy)
   forecast_text = read(options.forecast)
   rules = policy.parse(policy_text) catch e { fail Failure.bad_input("{options.policy}: {e}") }
@@ -54,10 +68,13 @@ fn make_plan(options: Options) -> Plan {
     fail Failure.bad_input("{options.forecast}: {e}")
   }
 
-  file = options.team else return Plan(half_hours, rules)
-  team_text = read(file)
-  staff = team.parse(team_text, rules.shifts) catch e { fail Failure.bad_input("{file}: {e}") }
-  Plan(half_hours, rules, staff)
+  team_file = options.team else return Plan(half_hours, rules)
+  team_text = read(team_file)
+  people = team.parse(team_text, rules.shifts) catch e {
+    fail Failure.bad_input("{team_file}: {e}")
+  }
+
+  Plan(half_hours, rules, people)
 }
 
 fn run(options: Options) -> u8 {

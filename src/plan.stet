@@ -5,7 +5,7 @@ import ./planner
 import ./policy { Policy }
 import ./queue { Prediction, Traffic }
 import ./roster { Duty, agents_throughout }
-import ./schedule { Schedule }
+import ./schedule { Schedule, Work, agents_on, people_on }
 import ./team { Team }
 import ./team_planner
 
@@ -22,6 +22,19 @@ pub type Plan {
     half_hour.cover == agents_throughout(@duties, half_hour.start)
   }
 
+  // With a team, each agent on the roster is one person's shift, and each person's shift is one
+  // agent.
+  claim if @schedules is some(schedules) {
+    every work: Work { agents_on(@duties, work) == people_on(schedules, work) }
+  }
+
+// Each of the team's people has a schedule, in their order, and it keeps to their limits.
+spec fn are_schedules_of(schedules: [Schedule], team: Team) -> Bool {
+  schedules.size == team.people.size and every i, each in schedules {
+    each.person == team.people[i] and schedule.keeps_limits(each, team)
+  }
+}
+
 pub fn Plan.new(forecast: [HalfHour], policy: Policy, team: Team? = none) -> Plan {
   // Needs are looked up by their starts, so a repeated start would get another row's.
   proved require is_in_order(forecast)
@@ -29,6 +42,11 @@ pub fn Plan.new(forecast: [HalfHour], policy: Policy, team: Team? = none) -> Pla
   claim roster.keeps_to(result.duties, policy.shifts)
   claim result.half_hours.size == forecast.size
   claim identical(result.target, policy.target)
+  claim if team is some(staff) {
+    result.schedules is some(named) and are_schedules_of(named, staff)
+  } else {
+    result.schedules is none
+  }
 
   // Each half hour has its own row's time and traffic, and the requirement for that traffic.
   claim every i, row in forecast {
@@ -67,6 +85,8 @@ pub fn Plan.new(forecast: [HalfHour], policy: Policy, team: Team? = none) -> Pla
 }
 
 fn checked_schedules(needs: Map<Int, Size>, policy: Policy, team: Team) -> List<Schedule> {
+  claim are_schedules_of(result, team)
+
   schedules = team_planner.propose(needs, policy.shifts, team)
   if not schedules.all(each => each.is_within_limits(team)) {
     panic("a shift breaks a person's limits")

@@ -36,6 +36,11 @@ spec fn suits(work: Work, person: Person) -> Bool {
     }
 }
 
+// The shifts that start on a day, or on one of so many days before it.
+spec fn started_lately(works: [Work], day: Int, days_before: Int) -> Int {
+  works.count(work => day - days_before <= day_of(work) <= day)
+}
+
 pub spec fn keeps_limits(schedule: Schedule, team: Team) -> Bool {
   works = schedule.works
   every j, work in works {
@@ -46,17 +51,30 @@ pub spec fn keeps_limits(schedule: Schedule, team: Team) -> Bool {
       })
       and 10 * minutes_from_monday(works, monday_of(day_of(work)))
         <= 60 * schedule.person.max_hours.units
-      and works.count(other => 0 <= day_of(work) - day_of(other) <= team.max_days_in_a_row)
-        <= team.max_days_in_a_row
+      and started_lately(works, day_of(work), team.max_days_in_a_row) <= team.max_days_in_a_row
   }
 }
 
 fn Work.day(self) -> Int { @hours.start.floor_div(clock.day) }
 
-pub fn Work.week(self) -> Int { clock.week_of(@hours.start) }
+pub fn Work.week(self) -> Int {
+  claim result == monday_of(day_of(self)) * 1440 and result.floor_mod(10_080) == 4 * 1440
+
+  clock.week_of(@hours.start)
+}
 
 pub fn Schedule.minutes_in(self, week: Int) -> Int {
+  claim if week.floor_mod(10_080) == 4 * 1440 {
+    result == minutes_from_monday(@works, week.floor_div(1440))
+  }
+
   @works.sum(work => if work.week() == week { work.hours.minutes() } else { 0 })
+}
+
+fn Schedule.starts_since(self, day: Int, days_before: Int) -> Size {
+  claim result == started_lately(@works, day, days_before)
+
+  @works.count(work => 0 <= day - work.day() <= days_before)
 }
 
 fn Work.is_open_to(self, person: Person) -> Bool {
@@ -74,6 +92,20 @@ pub fn Schedule.is_within_limits(self, team: Team) -> Bool {
 
   in_a_row = team.max_days_in_a_row
   for i, work in @works {
+    invariant every j in 0..i {
+      every k in 0..j {
+        day_of(@works[k]) < day_of(@works[j])
+          and @works[k].hours.end + team.rest.minutes <= @works[j].hours.start
+      }
+    }
+
+    invariant every j in 0..i {
+      suits(@works[j], @person)
+        and 10 * minutes_from_monday(@works, monday_of(day_of(@works[j])))
+          <= 60 * @person.max_hours.units
+        and started_lately(@works, day_of(@works[j]), in_a_row) <= in_a_row
+    }
+
     if i > 0 {
       previous = @works[i - 1]
       if previous.day() >= work.day() { return false }
@@ -82,10 +114,42 @@ pub fn Schedule.is_within_limits(self, team: Team) -> Bool {
 
     if not work.is_open_to(@person) { return false }
     if @minutes_in(work.week()) > @person.max_minutes() { return false }
-    if @works.count(other => 0 <= work.day() - other.day() <= in_a_row) > in_a_row { return false }
+    if @starts_since(work.day(), in_a_row) > in_a_row { return false }
   }
 
   true
+}
+
+// The harm to rule out: at no minute is somebody at work on a date away, or on one shift while
+// they're still on another or resting from it.
+pub proof fn time_off_is_never_worked(schedule: Schedule, team: Team, minute: Int) {
+  require keeps_limits(schedule, team)
+
+  claim every j, work in schedule.works {
+    if work.hours.start <= minute < work.hours.end {
+      (every date in schedule.person.away { date.day_number() != minute.floor_div(1440) })
+        and every i, other in schedule.works {
+          i == j or not (other.hours.start <= minute < other.hours.end + team.rest.minutes)
+        }
+    }
+  }
+}
+
+// The agents on the roster who have this shift, with these times and breaks.
+pub spec fn agents_on(duties: [Duty], work: Work) -> Int {
+  duties.sum(
+    duty => if duty.shift == work.shift
+        and duty.hours == work.hours
+        and duty.breaks == work.breaks {
+      duty.agents
+    } else {
+      0
+    }
+  )
+}
+
+pub spec fn people_on(schedules: [Schedule], work: Work) -> Int {
+  schedules.sum(schedule => schedule.works.count(each => each == work))
 }
 
 fn Work.is_part_of(self, duty: Duty) -> Bool {
@@ -95,7 +159,17 @@ fn Work.is_part_of(self, duty: Duty) -> Bool {
 // Counts the people who have the same shift, times and breaks. The order is a roster's: by start,
 // then by the policy's order of shifts, and then by breaks.
 pub fn duties(schedules: [Schedule], shifts: [Shift]) -> List<Duty> {
-  var works = schedules.flat_map(schedule => schedule.works)
+  claim every work: Work { agents_on(result, work) == people_on(schedules, work) }
+
+  var works = List<Work>()
+  for done, schedule in schedules {
+    invariant every work: Work {
+      works.count(each => each == work) == people_on(schedules[..done], work)
+    }
+
+    works.extend(schedule.works)
+  }
+
   works.sort_by(
     work => (
       work.hours.start,
@@ -105,7 +179,11 @@ pub fn duties(schedules: [Schedule], shifts: [Shift]) -> List<Duty> {
   )
 
   var counted = List<Duty>()
-  for work in works {
+  for done, work in works {
+    invariant every any_work: Work {
+      agents_on(counted, any_work) == works[..done].count(each => each == any_work)
+    }
+
     if counted.last() is some(last) and work.is_part_of(last) {
       counted[counted.size - 1].agents += 1
     } else {

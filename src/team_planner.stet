@@ -15,6 +15,9 @@ pub fn propose(
   team: Team,
   steps: Int? = none,
 ) -> List<Schedule> {
+  claim result.size == team.people.size
+  claim every i, each in result { each.person == team.people[i] }
+
   empty = Board(needs, shifts, team)
   var board = annealing.improve(empty, shifts, steps else annealing.steps_per_round(empty))
   settle(edit board, shifts)
