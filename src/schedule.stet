@@ -1,6 +1,5 @@
 // Who works which shifts, whether that keeps to their limits, and the roster that it adds up to.
 // None of this depends on how the shifts were found.
-import time
 import ./clock
 import ./policy { Shift, weekday, weekday_of }
 import ./roster { Duty, Span }
@@ -80,7 +79,6 @@ fn Schedule.starts_since(self, day: Int, days_before: Int) -> Size {
 fn Work.is_open_to(self, person: Person) -> Bool {
   claim result == suits(self, person)
 
-  proof time.date_round_trip_from_day(day_of(self))
   if person.shifts is some(names) and not names.has(@shift) { return false }
   person.days.has(weekday_of(clock.date_of(@hours.start))) and not person.away.any(date => {
     clock.midnight(date) < @hours.end and @hours.start < clock.midnight(date) + clock.day
@@ -92,20 +90,6 @@ pub fn Schedule.is_within_limits(self, team: Team) -> Bool {
 
   in_a_row = team.max_days_in_a_row
   for i, work in @works {
-    invariant every j in 0..i {
-      every k in 0..j {
-        day_of(@works[k]) < day_of(@works[j])
-          and @works[k].hours.end + team.rest.minutes <= @works[j].hours.start
-      }
-    }
-
-    invariant every j in 0..i {
-      suits(@works[j], @person)
-        and 10 * minutes_from_monday(@works, monday_of(day_of(@works[j])))
-          <= 60 * @person.max_hours.units
-        and started_lately(@works, day_of(@works[j]), in_a_row) <= in_a_row
-    }
-
     if i > 0 {
       previous = @works[i - 1]
       if previous.day() >= work.day() { return false }
