@@ -524,3 +524,24 @@ test "a team's tables are refused without a team" with scenarios {
       and outcome.stderr.contains("need --team")
   })
 }
+
+test "a damaged team gives a whole report or a refusal, and never a crash" (
+  position: u16,
+  new_byte: u8?,
+) with scenarios {
+  people = `
+    {"rest": "11:00", "max_days_in_a_row": 5, "people": [{"name": "A", "max_hours": 37.5,
+     "shifts": ["Early"], "days": ["mon"], "away": ["2027-01-12"]}]}
+    `
+  with_tool(() => {
+    write_file("bad", damaged(people, position, new_byte))
+    outcome = run_command("calls shifts --team bad")
+    if outcome.exit_code == 2 {
+      expect outcome.stdout == "" and outcome.stderr.starts_with("staffing: bad: ")
+    } else {
+      expect outcome.exit_code == 1
+        and outcome.stdout.ends_with(" short.\n")
+        and outcome.stderr == ""
+    }
+  })
+}
