@@ -76,7 +76,7 @@ pub fn Board.new(needs: Map<Int, Size>, shifts: [Shift], team: Team) -> Board {
 
   need.grow_by(slots_per_day, 0)
   members = team.people.map(person => Member {
-    max_slots: person.max_minutes() / half_hour,
+    max_slots: person.max_hours.minutes / half_hour,
     shifts: List
       .filled_by(shifts.size, i => Int(i))
       .filter(i => person.shifts.map(names => names.has(shifts[i].name)) else true),

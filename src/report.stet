@@ -131,7 +131,7 @@ fn hours_table(schedules: [Schedule]) -> Table {
         monday_text(week),
         "{schedule.works.count(work => work.week() == week)}",
         hours(schedule.minutes_in(week)),
-        hours(schedule.person.max_minutes()),
+        hours(schedule.person.max_hours.minutes),
       ])
     }
   }

@@ -48,8 +48,7 @@ pub spec fn keeps_limits(schedule: Schedule, team: Team) -> Bool {
         day_of(works[i]) < day_of(work)
           and works[i].hours.end + team.rest.minutes <= work.hours.start
       })
-      and 10 * minutes_from_monday(works, monday_of(day_of(work)))
-        <= 60 * schedule.person.max_hours.units
+      and minutes_from_monday(works, monday_of(day_of(work))) <= schedule.person.max_hours.minutes
       and started_lately(works, day_of(work), team.max_days_in_a_row) <= team.max_days_in_a_row
   }
 }
@@ -97,7 +96,7 @@ pub fn Schedule.is_within_limits(self, team: Team) -> Bool {
     }
 
     if not work.is_open_to(@person) { return false }
-    if @minutes_in(work.week()) > @person.max_minutes() { return false }
+    if @minutes_in(work.week()) > @person.max_hours.minutes { return false }
     if @starts_since(work.day(), in_a_row) > in_a_row { return false }
   }
 

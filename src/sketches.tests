@@ -6,7 +6,7 @@ import ./policy { Break, Shift, Weekday }
 import ./roster
 import ./samples { monday }
 import ./schedule { Schedule }
-import ./team { Person, Team, Tenths }
+import ./team { Person, Team, WeeklyHours }
 
 pub data Line { needs: Map<Int, Size>, shifts: List<Shift>, team: Team }
 
@@ -46,7 +46,7 @@ fn any_shift(edit rng: random.Rng, name: Text) -> Shift {
 fn any_person(edit rng: random.Rng, name: Text, first: Int) -> Person {
   Person {
     name,
-    max_hours: Tenths.units(5 * one_of(edit rng, [1, 3, 16, 32, 75, 96, 336])),
+    max_hours: WeeklyHours { minutes: 30 * one_of(edit rng, [1, 3, 16, 32, 75, 96, 336]) },
     shifts: if rng.chance(0.3) { ["A"] } else { none },
     days: most_days(edit rng),
     away: List.filled_by(rng.below(3), _ => clock.date_of(first + rng.below(8) * clock.day)),

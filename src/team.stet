@@ -17,15 +17,22 @@ pub data Person {
 type People = List<Person> where not it.is_empty(), "can't be empty"
 type DayCount = Int where it >= 1
 
-pub type Tenths = Decimal(1)
+pub data WeeklyHours { minutes: Int } where 30 <= minutes <= 168 * 60 and minutes % 30 == 0
 
-type WeeklyHours = Tenths
-  where 0.5 <= it <= 168 and it.units % 5 == 0, "must be from 0.5 to 168, in halves"
+// It's read as a float, since a Decimal would accept text in quotes too.
+pub WeeklyHours is StandIn {
+  rejection = "must be from 0.5 to 168, in halves"
+
+  fn stand_in(self) -> F64 { F64(@minutes) / 60.0 }
+
+  fn from_stand_in(take hours: F64) -> WeeklyHours? {
+    halves = try (2.0 * hours).to_int(1, 2 * 168)
+    if F64(halves) == 2.0 * hours { WeeklyHours { minutes: 30 * halves } } else { none }
+  }
+}
 
 Team is Json
 Person is Json { null_is_none = false }
-
-pub fn Person.max_minutes(self) -> Int { @max_hours.units * 6 }
 
 // Each case holds the person's position in the file.
 pub type Mistake = repeated_name(Size) | unknown_shift(Size, Text)

@@ -21,18 +21,22 @@ test "a team is read, with no restriction where it leaves one out" {
   team = parsed(valid)
   expect team.rest.minutes == 660 and team.max_days_in_a_row == 5
   [ann, bo] = team.people else panic("there are two people")
-  expect ann.max_minutes() == 2250 and ann.days == [:mon, :tue]
+  expect ann.max_hours.minutes == 2250 and ann.days == [:mon, :tue]
   expect ann.shifts is some(["Full"]) and ann.away.map(date => "{date}") == ["2027-01-12"]
-  expect bo.max_minutes() == 1200 and bo.shifts is none and bo.days.size == 7 and bo.away.is_empty()
+  expect bo.max_hours.minutes == 1200
+    and bo.shifts is none
+    and bo.days.size == 7
+    and bo.away.is_empty()
 }
 
 test "weekly hours are from 0.5 to 168, in halves" {
   for hundredths in 0..17_000 by 5 {
-    outcome = complaint("37.5", "{hundredths / 100}.{(hundredths % 100).zero_pad(2)}")
+    hours = "{hundredths / 100}.{(hundredths % 100).zero_pad(2)}"
     if 50 <= hundredths <= 16_800 and hundredths % 50 == 0 {
-      expect outcome == "accepted"
+      expect 100 * parsed(valid.replace("37.5", hours)).people[0].max_hours.minutes
+        == 60 * hundredths
     } else {
-      expect outcome.starts_with(`"people[0].max_hours": `)
+      expect complaint("37.5", hours) == `"people[0].max_hours": must be from 0.5 to 168, in halves`
     }
   }
 }
@@ -53,6 +57,9 @@ test "a mistake is refused, and its entry is pointed out" {
     (": 5,", ": 2.5,", `"max_days_in_a_row"`),
     (`"max_days_in_a_row": 5,`, "", `"max_days_in_a_row"`),
     (": 20}", ": -1}", `"people[1].max_hours": must be from 0.5 to 168, in halves`),
+    (": 20}", `: "20"}`, `"people[1].max_hours": must be`),
+    (": 20}", `: "NaN"}`, `"people[1].max_hours": must be`),
+    (": 20}", `: 1e300}`, `"people[1].max_hours": must be`),
     (`, "max_hours": 20`, "", `"people[1].max_hours"`),
     (": 20}", `: 20, "max_hours": 30}`, `"people[1]`),
     (`"name": "Bo",`, "", `"people[1].name"`),

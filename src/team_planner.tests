@@ -58,8 +58,8 @@ fn Line.expect_settled(self, schedules: [Schedule]) {
       for taker in 0..schedules.size {
         moved = with_work(fewer, taker, work)
         if @permits(moved) {
-          expect moved[taker].minutes_in(work.week()) * kept.person.max_minutes()
-            >= kept.minutes_in(work.week()) * moved[taker].person.max_minutes()
+          expect moved[taker].minutes_in(work.week()) * kept.person.max_hours.minutes
+            >= kept.minutes_in(work.week()) * moved[taker].person.max_hours.minutes
         }
       }
     }
