@@ -2,15 +2,17 @@
 
 Turns a forecast of calls into the agents needed for each half hour, allowing for callers who give
 up, and covers that need with the shifts that you permit. It prints a roster, the predicted waits,
-and every half hour that's left short.
+and every half hour that's left short. Give it your team, and it puts a name on every shift.
 
     stet build    # needs cc and the GNU C library. Keep tmp/main.foreign beside tmp/main
     tmp/main examples/forecast.csv examples/policy.json
     tmp/main examples/forecast.csv examples/policy.json --csv roster
+    tmp/main examples/forecast.csv examples/policy.json --team examples/team.json
 
 `--csv roster` or `--csv waits` prints just that table, and lists any short half hours on standard
-error. The exit code is 0 if the need is covered, 1 if a half hour is short (as two are in the
-example), 2 for a mistake in the input, and 3 if the output was lost.
+error. With a team, so does `--csv people` or `--csv hours`. The exit code is 0 if the need is
+covered, 1 if a half hour is short (as some are in the examples), 2 for a mistake in the input, and
+3 if the output was lost.
 
     Roster
     Date        Start  End    Shift     Agents  Breaks
@@ -63,7 +65,42 @@ before `until`, which may be `24:00`, so hours that pass midnight take two entri
 open if any entry holds it: above, the last one starts at 19:30. Opening hours don't restrict
 shifts.
 
+## The team
+JSON, as in examples/team.json. With `--team`, the roster holds only shifts that one of your people
+works, so the cover, the waits and the exit code are your real team's. The policy still applies.
+
+| Name | Meaning |
+|-|-|
+| `rest` | The least time from the end of anyone's shift to the start of their next: `"0:00"` to `"24:00"`, in half hours |
+| `max_days_in_a_row` | The most consecutive dates on which anyone starts a shift, at least 1 |
+| `people` | At least one person, each with the names below |
+| `name` | It can't be blank, be repeated or have a control character |
+| `max_hours` | The most hours in a week, Monday to Sunday: 0.5 to 168, in halves |
+| `shifts` | The policy's shifts that they may work: `["Full day"]`. Leave it out for all |
+| `days` | The days on which they may start one: `["mon", "tue"]`. Leave it out for every day |
+| `away` | Dates that no part of their shift may fall on: `["2027-01-12"]`. It may be left out |
+
+A shift belongs to the date that it starts on, and counts whole, with its breaks, in that date's
+week. Nobody starts two on one date. Two more tables follow the roster:
+
+    People
+    Name   Date        Start  End    Shift     Breaks
+    Ada    2027-01-11  08:30  16:30  Full day  12:30-13:00
+    …
+    Hours
+    Name   Week        Shifts  Hours  Limit
+    Ada    2027-01-11       1      8   37.5
+
+Nobody could work one more shift that helps a short half hour, and no shift could be dropped without
+adding shortage. Work is shared by load, which is a week's hours divided by `max_hours`: nobody
+keeps a shift that someone else could take and still have a lower load than the keeper has now.
+
 ## Limits
+- **A run knows nothing of shifts worked outside it.** Everyone begins it rested, with no days in a
+  row behind them, and with all their hours for each week, even one that the forecast only partly
+  covers. So plan whole weeks, as many as you can in one run, and check where two runs meet. A night
+  shift can start on the day before the forecast, and if that's a Sunday, it counts in the week
+  before. To keep someone off a date at either end, list it in their `away`.
 - **Separate runs know nothing of each other.** Two weeks' rosters can both staff the night between
   them: one ends with Sunday's night shift, and the next begins with it. Added together, they count
   it twice, and can pass `max_per_day`. To avoid that, plan both weeks in one run.
@@ -85,9 +122,20 @@ limits are tight, it can leave some half hours short that another roster would c
 kinds of shift and a few hundred agents, a week takes about a second, and a year that never closes
 about a minute.
 
+With a team, the search is simulated annealing over each person's shifts, starts and breaks, with
+the same aims over the whole forecast. It tries a fixed number of changes from a fixed seed, so the
+same files always give the same roster. A week for 100 people takes about 2 seconds, and four weeks
+for 300 about 20, or over a minute if everyone works 24-hour shifts with six breaks. The time grows
+with the people times the days.
+
+**How near it comes.** On 240 generated weeks that a team of 5 to 100 could just cover, with no hour
+to spare, it covered 196 in full. The worst was short by 0.54% of the agent hours needed, and all
+together by 0.03%. So a few short half hours don't show that your team can't cover them.
+
 ## What's proved, and what isn't
 **Proved,** for every run that finishes:
-- A plan is only made if both files were accepted, and it's made from what was read in them.
+- A plan is only made if all the files that you gave were accepted, and it's made from what was read
+  in them.
 - A row of the forecast is skipped only if all its cells are blank. Each of the others becomes
   exactly one half hour, with its own time, calls and averages, or the policy's where it has none
   or 0. They're in order, with no repeat.
@@ -99,6 +147,8 @@ about a minute.
   one agent fewer doesn't, unless the need is 0.
 - A half hour's cover is exactly the agents who are on shift, and not on a break, for every minute
   of it. So at no minute are fewer on the phones than were counted.
+- With a team, for each shift with its times and breaks, the roster has exactly as many agents as
+  there are people's shifts like it.
 - Each half hour's prediction is what the model gave for its traffic, that cover and your target's
   wait.
 - The table of short half hours has a row for each whose cover is less than its need, and no other.
@@ -114,6 +164,10 @@ print no roster. The check is proved to accept exactly those rosters, and that i
 overlaps another or falls outside its shift. That the search always passes it is only tested. It's
 also checked that each row's values are read from that row's own cells.
 
+With a team, it's checked in the same way that nobody's shifts break one of their limits. That check
+is proved to accept exactly the shifts that keep to them all, and that then nobody is at work for
+any minute of a date away, of another of their shifts, or of the rest after one.
+
 **Only tested:**
 - The model's numbers, which rest on the C library. They agree with a simulation of the calls, and
   with a high-precision reference to 9 places, or to one part in ten million at the ends of the
@@ -124,8 +178,13 @@ also checked that each row's values are read from that row's own cells.
 - How good the roster is: nobody on it is spare, no further permitted shift would help a short half
   hour, and on tiny lines it's compared with every possible roster. On 100 weeks that one kind of
   shift could just cover, it misses at most 1 in 200 of the agent hours needed.
+- How good a team's roster is. That no shift could be added, dropped or better shared is tested on
+  generated teams, and on 200 tiny lines no possible roster is better. test/team_search.py tries 24
+  of the weeks above (or 240, if it's given that number), times four weeks for 300 people, and
+  checks that an ample team works at most 2% more hours than the roster with no team.
 - Reading the files, and printing. test/audit.py, which needs python3, runs the built command on a
   month, on the largest load and on 40 generated lines. It compares the printed roster with the
   policy, recounts its cover minute by minute, and compares every need, share and wait with
-  test/reference.py, which works them out by integration.
+  test/reference.py, which works them out by integration. test/team_audit.py does the same with 20
+  generated teams, and checks the printed people and hours against their limits and the roster.
 - How fast it is. slow/speed.py times a year and twelve generated months, and is run by hand.
