@@ -1,7 +1,9 @@
 # Notes
 
 ## Open questions about the spec
-None.
+- What should happen to a promise that breaks the policy or one of its person's limits, such as a
+  shift on a date of leave that was given later? A plan that kept it would break rule 4 or 9, and
+  one that left it out would break rule 12. So it's refused as a mistake, and there's no plan.
 
 ## Rules that must always hold
 1. The agents that I'm told I need meet my target, and one fewer wouldn't.
@@ -17,6 +19,8 @@ None.
 10. With a team, each agent on the roster is exactly one named person's shift, with the same times
     and breaks.
 11. Without `--team`, nothing about teams changes a plan.
+12. Every plan that's printed has each promised shift, on its date, at its start and with its person.
+13. If nothing is promised, nothing about promises changes a plan.
 
 ## Other rules
 - The target is a share of *all* calls, answered within some seconds, in every half hour. A caller
@@ -32,9 +36,10 @@ None.
 - Without a team, the roster counts the agents on each shift, and doesn't name them. So it knows
   nothing of anyone's weekly hours or rest between shifts.
 - With a team, the roster holds only shifts that somebody works. Nobody could work one more that
-  helps a short half hour, and none could be dropped without adding shortage.
-- Work is shared. A load is a week's hours divided by `max_hours`, and nobody keeps a shift that
-  someone else could take and still have a lower load than the keeper has now.
+  helps a short half hour, and none but a promised one could be dropped without adding shortage.
+- Work is shared. A load is a week's hours divided by `max_hours`, promised hours included. Unless
+  it's promised, nobody keeps a shift that someone else could take and still have a lower load than
+  the keeper has now.
 - A shortage is spread in proportion to the need. So a team that covers under half of the need can
   leave a half hour that needs just one agent with nobody.
 - The same files always give the same roster.
@@ -62,7 +67,7 @@ None.
 - A shift is at most 24 hours. Each break has to end before the next one's earliest start, and by
   the end of the shift, even if it begins as late as it may.
 - A shift belongs to the date that it starts on. That may be the day before the forecast begins, if
-  it covers the first morning.
+  it covers the first morning or is promised.
 - Nobody starts two shifts on one date. A shift counts whole, breaks included, in its date's week,
   which is Monday to Sunday. Rest and days in a row carry across weeks.
 - No part of a shift, even a break, may fall on a date that its person is away. Ending at midnight
@@ -71,3 +76,7 @@ None.
   in the team's file. A repeat in `shifts`, `days` or `away` is accepted, as is any date in `away`.
 - People's names, like shifts' names, are compared exactly, so "Ann" and "ann" are two people. They
   can't have the same control characters. Of two with one name, the later is pointed out.
+- A promised shift counts toward its person's limits and its shift's `max_per_day`, even on a date
+  that has no rows.
+- Where promises are only wrong together, the one that's pointed out is the first in the file that
+  can't be kept with those before it. A promise that's listed twice is two shifts on one date.
