@@ -75,32 +75,52 @@ fn Schedule.starts_since(self, day: Int, days_before: Int) -> Size {
   @works.count(work => 0 <= day - work.day() <= days_before)
 }
 
-fn Work.is_open_to(self, person: Person) -> Bool {
-  claim result == suits(self, person)
-
-  if person.shifts is some(names) and not names.has(@shift) { return false }
-  person.days.has(weekday_of(clock.date_of(@hours.start))) and not person.away.any(date => {
-    clock.midnight(date) < @hours.end and @hours.start < clock.midnight(date) + clock.day
-  })
+pub table Limit     | when_broken: Str {
+  shifts            | "it isn't one of the person's shifts"
+  days              | "it doesn't start on one of the person's days"
+  away              | "some of it falls on a date that the person is away"
+  one_a_date        | "the person would start two shifts on one date"
+  rest              | "the person would have too little rest between two shifts"
+  max_hours         | "the person would work more than their max_hours in a week"
+  max_days_in_a_row | "the person would work more than max_days_in_a_row"
 }
 
-pub fn Schedule.is_within_limits(self, team: Team) -> Bool {
-  claim result == keeps_limits(self, team)
+fn Work.broken_limit(self, person: Person) -> Limit? {
+  claim (result is none) == suits(self, person)
+
+  if person.shifts is some(names) and not names.has(@shift) { return :shifts }
+  if not person.days.has(weekday_of(clock.date_of(@hours.start))) { return :days }
+  is_away = person.away.any(date => {
+    clock.midnight(date) < @hours.end and @hours.start < clock.midnight(date) + clock.day
+  })
+
+  if is_away { :away } else { none }
+}
+
+// Returns one of the limits that the shifts break, or none if they keep to them all.
+pub fn Schedule.broken_limit(self, team: Team) -> Limit? {
+  claim (result is none) == keeps_limits(self, team)
 
   in_a_row = team.max_days_in_a_row
   for i, work in @works {
     if i > 0 {
       previous = @works[i - 1]
-      if previous.day() >= work.day() { return false }
-      if work.hours.start - previous.hours.end < team.rest.minutes { return false }
+      if previous.day() >= work.day() { return :one_a_date }
+      if work.hours.start - previous.hours.end < team.rest.minutes { return :rest }
     }
 
-    if not work.is_open_to(@person) { return false }
-    if @minutes_in(work.week()) > @person.max_hours.minutes { return false }
-    if @starts_since(work.day(), in_a_row) > in_a_row { return false }
+    if work.broken_limit(@person) is some(limit) { return limit }
+    if @minutes_in(work.week()) > @person.max_hours.minutes { return :max_hours }
+    if @starts_since(work.day(), in_a_row) > in_a_row { return :max_days_in_a_row }
   }
 
-  true
+  none
+}
+
+pub fn Schedule.is_within_limits(self, team: Team) -> Bool {
+  claim result == keeps_limits(self, team)
+
+  @broken_limit(team) is none
 }
 
 // The harm to rule out: at no minute is somebody at work on a date away, or on one shift while

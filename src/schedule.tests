@@ -52,6 +52,26 @@ test "days in a row carry across weeks, and one day off ends them" {
   expect not allows(any_hours, [3, 4, 5, 6, 7, 8].map(day => work(day, "8:00", 60)))
 }
 
+test "the limit that's broken is named" {
+  staff = team_with(`
+    {"name": "Ann", "max_hours": 8, "shifts": ["A"], "away": ["2027-01-20"],
+     "days": ["mon", "tue", "wed", "thu", "fri", "sat"]}
+    `)
+  cases: List<(List<Work>, Limit)> = [
+    ([work(0, "8:00", 60, "B")], :shifts),
+    ([work(6, "8:00", 60)], :days),
+    ([work(8, "23:30", 60)], :away),
+    ([work(0, "0:00", 60), work(0, "23:00", 60)], :one_a_date),
+    ([work(0, "22:00", 60), work(1, "9:30", 60)], :rest),
+    ([work(0, "8:00", 480), work(5, "8:00", 30)], :max_hours),
+    ([0, 1, 2, 3, 4, 5].map(day => work(day, "8:00", 60)), :max_days_in_a_row),
+  ]
+
+  for (works, limit) in cases {
+    expect Schedule { person: staff.people[0], works }.broken_limit(staff) == limit
+  }
+}
+
 test "people share a row of the roster only if their shift, times and breaks are the same" {
   shifts = policy_with(`
     {"name": "B", "length": "1:00", "starts": ["8:00"]}, {"name": "A", "length": "1:00", "starts": ["8:00"]}
