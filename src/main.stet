@@ -7,6 +7,7 @@ import system
 import ./forecast
 import ./plan { Plan }
 import ./policy
+import ./promises
 import ./report
 import ./team
 
@@ -71,6 +72,10 @@ fn make_plan(options: Options) -> Plan {
   team_file = options.team else return Plan(half_hours, rules)
   team_text = read(team_file)
   people = team.parse(team_text, rules.shifts) catch e {
+    fail Failure.bad_input("{team_file}: {e}")
+  }
+
+  promises.check(people, rules.shifts, half_hours) catch e {
     fail Failure.bad_input("{team_file}: {e}")
   }
 

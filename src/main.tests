@@ -545,3 +545,27 @@ test "a damaged team gives a whole report or a refusal, and never a crash" (
     }
   })
 }
+
+const hour = `{"name": "Hour", "length": "1:00", "starts": ["8:00-9:00"]}`
+
+test "a mistake in a promise names its file and its entry" with scenarios {
+  too_late = `
+    {"name": "A", "max_hours": 40},
+    {"name": "B", "max_hours": 40, "promised": [{"date": "2027-01-11", "shift": "Hour", "start": "8:00"},
+                                                {"date": "2027-01-12", "shift": "Hour", "start": "8:00"}]}
+    `
+  unknown = `{"name": "A", "max_hours": 40, "promised": [{"date": "2027-01-11", "shift": "Late", "start": "8:00"}]}`
+  on_leave = unknown.replace("Late", "Hour").replace("40", `40, "away": ["2027-01-11"]`)
+  (people, message) = each(
+    (
+      too_late,
+      `"people[1].promised[1]": its date must be from the day before 2027-01-11 to 2027-01-11`,
+    ),
+    (unknown, `"people[0].promised[0]": the policy has no shift named "Late"`),
+    (on_leave, `"people[0].promised[0]": some of it falls on a date that the person is away`),
+  )
+
+  with_tool(() => {
+    expect run_team(mornings([11], 1), hour, people) == refusal("team: {message}")
+  })
+}

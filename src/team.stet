@@ -12,7 +12,13 @@ pub data Person {
   shifts: List<Text>? = none,  // None means any shift.
   days: List<Weekday> = every_day,
   away: List<Date> = [],
+  promised: List<Promise> = [],
 }
+
+// A shift that the person has been told they'll work. promises.stet checks that they can.
+pub data Promise { date: Date, shift: Text, start: Hours }
+
+pub fn Promise.moment(self) -> Int { clock.midnight(@date) + @start.minutes }
 
 type People = List<Person> where not it.is_empty(), "can't be empty"
 type DayCount = Int where it >= 1

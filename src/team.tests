@@ -78,6 +78,38 @@ test "a mistake is refused, and its entry is pointed out" {
   expect complaint(before, after).starts_with(message)
 }
 
+const promise = `{"date": "2027-01-11", "shift": "Full", "start": "8:30"}`
+
+test "promises are read, and may be empty or left out" {
+  [ann, bo] = parsed(valid.replace(": 20}", `: 20, "promised": [` + promise + "]}")).people
+    else panic("there are two people")
+  expect ann.promised.is_empty()
+  expect bo.promised.map(each => "{each.date} {each.shift} {each.start}")
+    == ["2027-01-11 Full 08:30"]
+  expect complaint(": 20}", `: 20, "promised": []}`) == "accepted"
+  expect complaint(": 20}", `: 20, "promised": ` + each("null", promise) + "}")
+    .starts_with(`"people[1].promised"`)
+}
+
+test "a promise needs its three names and no others, each with a proper value" {
+  (before, after) = each(
+    (`"date": "2027-01-11", `, ""),
+    (`"shift": "Full", `, ""),
+    (`, "start": "8:30"`, ""),
+    ("}", `, "end": "16:30"}`),
+    ("}", `, "start": "8:30"}`),
+    ("01-11", "02-30"),
+    ("8:30", "8:15"),
+    ("8:30", "8:30:00"),
+    ("8:30", "8:30-9:00"),
+    (`"Full"`, "null"),
+    (promise, "null"),
+  )
+
+  expect complaint(": 20}", `: 20, "promised": [` + "{promise}, {promise.replace(before, after)}]}")
+    .starts_with(`"people[1].promised[1]`)
+}
+
 test "a team has to have somebody in it, and no name that the format lacks" {
   expect parsed(`{"rest": "11:00", "max_days_in_a_row": 5, "people": []}`) fails json.Error {
     path: "people",

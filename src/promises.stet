@@ -1,0 +1,95 @@
+// Refuses a promised shift that no plan could keep: one that's off the forecast's dates, or that
+// breaks the policy or its person's limits.
+import json
+import time { Date }
+import ./clock { Hours }
+import ./forecast { HalfHour }
+import ./policy { Shift }
+import ./roster { Span }
+import ./schedule { Limit, Schedule, Work }
+import ./team { Person, Promise, Team }
+
+// `person` and `entry` are positions in the team's file.
+pub data Mistake { person: Size, entry: Size, reason: Reason }
+
+pub type Reason =
+  | off_the_forecast(first: Date, last: Date)
+  | unknown_shift(Text)
+  | not_on_that_day
+  | not_at_that_time(Hours)
+  | over_max_per_day
+  | breaks(Limit)
+
+pub Mistake is Shown {
+  fn text(self) -> Text {
+    why: Text = match @reason {
+      :off_the_forecast(first, last) => "its date must be from the day before {first} to {last}"
+      :unknown_shift(name) => "the policy has no shift named {json.quote(name)}"
+      :not_on_that_day => "the policy doesn't let that shift start on that day of the week"
+      :not_at_that_time(start) => "the policy doesn't let that shift start at {start}"
+      :over_max_per_day => "that shift would be promised more than its max_per_day on that date"
+      :breaks(limit) => limit.when_broken
+    }
+
+    "\"people[{@person}].promised[{@entry}]\": {why}"
+  }
+}
+
+// What a person's promises have to fit. `taken` counts earlier people's, by their shift and date.
+data Setting {
+  team: read Team,
+  shifts: [Shift],
+  first: Date,
+  last: Date,
+  taken: Map<(Text, Date), Int>,
+}
+
+// Fails with the first promise in the file that can't be kept with those before it.
+pub fn check(team: Team, shifts: [Shift], forecast: [HalfHour]) {
+  require not forecast.is_empty()
+
+  first = clock.date_of(forecast[0].start)
+  last = clock.date_of(forecast[forecast.size - 1].start)
+  var setting = Setting { team, shifts, first, last, taken: Map() }
+  for i, person in team.people {
+    promised = person.promised
+    if setting.objection(person, promised) is not none {
+      // One more promise never mends a mistake, so the first can be found by halving.
+      entry = List
+        .filled_by(promised.size, at => at)
+        .partition_point(at => setting.objection(person, promised[..at + 1]) is none)
+      reason = setting.objection(person, promised[..entry + 1]) else panic("it was just found")
+      fail Mistake { person: i, entry, reason }
+    }
+
+    for promise in promised { setting.taken.increment((promise.shift, promise.date)) }
+  }
+}
+
+// Returns a reason why the person can't be promised all of these, if there is one.
+fn Setting.objection(self, person: Person, promised: [Promise]) -> Reason? {
+  var works = List<Work>()
+  for promise in promised {
+    if not (@first.day_number() - 1 <= promise.date.day_number() <= @last.day_number()) {
+      return :off_the_forecast(@first, @last)
+    }
+
+    shift = @shifts.first_where(shift => shift.name == promise.shift)
+      else return :unknown_shift(promise.shift)
+    if not shift.runs_on(promise.date) { return :not_on_that_day }
+    if not shift.may_start_at(promise.start.minutes) { return :not_at_that_time(promise.start) }
+    taken = @taken.get((promise.shift, promise.date)) else 0
+    if shift.max_per_day is some(limit) and taken >= limit { return :over_max_per_day }
+
+    // No limit depends on where the breaks are.
+    start = promise.moment()
+    works.push(Work {
+      shift: shift.name,
+      hours: Span { start, end: start + shift.length.minutes },
+      breaks: [],
+    })
+  }
+
+  works.sort_by_int(work => work.hours.start)
+  :breaks(try Schedule { person, works }.broken_limit(@team))
+}

@@ -1,0 +1,89 @@
+import ./queue { Traffic }
+import ./samples { monday, policy_with }
+
+const kinds = `
+  {"name": "Day", "length": "8:00", "starts": ["8:00-9:30"], "max_per_day": 2},
+  {"name": "Night", "length": "8:00", "starts": ["23:00-23:30"], "days": ["sun", "mon", "tue"]},
+  {"name": "Never", "length": "1:00", "starts": ["0:00"], "max_per_day": 0}
+  `
+
+// Writes a person in JSON. A promise is given as in "11 Day 8:00", on that day of January 2027.
+fn person(limits: Str, promised: [Str]) -> Text {
+  entries = promised.map(promise => {
+    [day, shift, start] = promise.words().list() else panic("a promise has three words")
+    `{"date": "2027-01-` + "{day}\", \"shift\": \"{shift}\", \"start\": \"{start}\"}"
+  })
+
+  limits + `, "promised": [` + entries.join(", ") + "]"
+}
+
+const any_hours = `"max_hours": 168`
+
+// The forecast has rows on just Monday the 11th and Wednesday the 20th. The team has 11 hours of
+// rest, and at most 3 days in a row.
+fn complaint(people: [Text]) -> Text {
+  shifts = policy_with(kinds).shifts
+  named = List.filled_by(people.size, i => `{"name": "P` + "{i}\", {people[i]}}").join(", ")
+  traffic = Traffic { calls: 1.0, handle_seconds: 240.0, patience_seconds: 90.0 }
+  rows = [0, 9].map(day => HalfHour { start: monday("12:00") + day * clock.day, traffic })
+  staff = team.parse(`{"rest": "11:00", "max_days_in_a_row": 3, "people": [` + named + "]}", shifts)
+  check(staff, shifts, rows) catch e { return "{e}" }
+  "accepted"
+}
+
+test "a promise may be from the day before the forecast to its last date, with or without rows" {
+  day = each(8..=22)
+  expect complaint([person(any_hours, ["{day.zero_pad(2)} Day 8:00"])])
+    == if 10 <= day <= 20 {
+      "accepted"
+    } else {
+      `"people[0].promised[0]": its date must be from the day before 2027-01-11 to 2027-01-20`
+    }
+}
+
+test "a promise that the policy doesn't permit is refused" {
+  (promise, why) = each(
+    ("12 day 8:00", `the policy has no shift named "day"`),
+    ("13 Night 23:00", "the policy doesn't let that shift start on that day of the week"),
+    ("12 Day 7:30", "the policy doesn't let that shift start at 07:30"),
+    ("12 Day 10:00", "the policy doesn't let that shift start at 10:00"),
+    ("12 Never 24:00", "the policy doesn't let that shift start at 24:00"),
+    ("12 Never 0:00", "that shift would be promised more than its max_per_day on that date"),
+  )
+
+  expect complaint([person(any_hours, []), person(any_hours, ["20 Day 9:30", promise])])
+    == `"people[1].promised[1]": ` + why
+}
+
+test "everyone's promises count toward a shift's limit for a date" {
+  two = [person(any_hours, ["11 Day 8:00"]), person(any_hours, ["11 Day 9:00"])]
+  expect complaint(
+    two + [person(any_hours, ["12 Day 8:00"]), person(any_hours, ["11 Night 23:00"])]
+  ) == "accepted"
+  expect complaint(two + [person(any_hours, ["12 Day 8:00", "11 Day 8:30"])])
+    == `"people[2].promised[1]": that shift would be promised more than its max_per_day on that date`
+}
+
+test "the first promise in the file that takes its person past a limit is pointed out" {
+  cases: List<(Text, List<Str>, Limit)> = [
+    (any_hours + `, "shifts": ["Day"]`, ["11 Night 23:00"], :shifts),
+    (any_hours + `, "days": ["mon"]`, ["11 Night 23:00", "10 Day 8:00"], :days),
+    (any_hours + `, "away": ["2027-01-12"]`, ["13 Day 8:00", "12 Day 8:00"], :away),
+    (any_hours + `, "away": ["2027-01-12"]`, ["11 Night 23:00"], :away),
+    (any_hours, ["11 Day 8:00", "11 Day 8:00"], :one_a_date),
+    (any_hours, ["11 Night 23:00", "14 Day 8:00", "11 Day 8:00"], :one_a_date),
+    (any_hours, ["11 Day 9:30", "10 Night 23:00"], :rest),
+    (`"max_hours": 7.5`, ["10 Day 8:00"], :max_hours),
+    (`"max_hours": 16`, ["17 Day 8:00", "18 Day 8:00", "11 Day 8:00", "14 Day 8:00"], :max_hours),
+    (any_hours, ["19 Day 8:00", "16 Day 8:00", "17 Day 8:00", "18 Day 8:00"], :max_days_in_a_row),
+  ]
+
+  for (limits, promised, limit) in cases {
+    last = promised.size - 1
+    expect complaint([person(limits, promised[..last])]) == "accepted"
+    for later in ["20 Day 8:00", "21 Day 8:00"] {
+      expect complaint([person(limits, promised + [later])])
+        == "\"people[0].promised[{last}]\": {limit.when_broken}"
+    }
+  }
+}
