@@ -31,7 +31,7 @@ const points: List<Point> = [
 // Returns how many changes to try in each round. It goes by the size of the board, and not by the
 // clock, so that every run is alike. A small board can afford more for each person and day.
 pub fn steps_per_round(board: Board) -> Int {
-  cells = board.people() * board.day_count()
+  cells = board.people() * board.useful_days.size
   4 * cells + 16 * min(cells, 100)
 }
 

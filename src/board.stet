@@ -6,7 +6,7 @@ import ./patterns { Pattern, horizon, slots, slots_per_day, slots_touched }
 import ./planner
 import ./policy { Shift, weekday_of }
 import ./schedule { Schedule, Work }
-import ./team { Person, Team }
+import ./team { Person, Promise, Team }
 
 // A Pattern that's cheap to copy. Bit n of `on_phones` is set unless a break touches its nth slot.
 pub data Stint { shift: Int, start: Int, length: Int, on_phones: u64 }
@@ -37,7 +37,7 @@ pub inline fn Stint.each_slot(self, day: Int, visit: fn(Int)) {
   }
 }
 
-// A date on which a shift could help. Where dates are skipped, the next one is the day before a
+// A date on which a shift could help, or is promised. Where dates are skipped, the next one isn't a
 // date of the forecast, and needs nobody. So a shift that runs on into its slots changes nothing.
 data Day { date: Date, first_slot: Int, week: Int, room: List<Int> }
 
@@ -46,6 +46,7 @@ data Member {
   shifts: List<Int>,
   latest_end: List<Int>,    // By day. It's 0 if they can't start on it.
   stints: List<Stint?>,     // By day.
+  is_promised: List<Bool>,  // By day.
   slots_worked: List<Int>,  // By week.
 }
 
@@ -54,14 +55,21 @@ pub type Board {
   max_days_in_a_row: Int,
   days: List<Day>,
   members: List<Member>,
+  pub readonly useful_days: List<Int>,  // Those on which a shift could help.
   pub readonly need: List<Int>,
   pub readonly lack: List<Int>,  // The need less the cover.
 }
 
-// Returns a board on which nobody works. `needs` has the agents for each half hour, by its start.
+// Returns a board with just the promised shifts, which have to have passed promises.check. `needs`
+// has the agents for each half hour, by its start.
 pub fn Board.new(needs: Map<Int, Size>, shifts: [Shift], team: Team) -> Board {
-  var days = List<Day>(), need = List<Int>(), weeks = Set<Int>()
-  for date in planner.start_dates(needs) {
+  useful_dates = planner.start_dates(needs)
+  promised_dates = team.people.flat_map(person => person.promised.map(promise => promise.date))
+  dates = Set.of(useful_dates + promised_dates).keys().sorted()
+
+  var days = List<Day>(), need = List<Int>(), weeks = Set<Int>(), day_of = Map<Date, Int>()
+  for day, date in dates {
+    day_of[date] = day
     midnight = clock.midnight(date)
     _ = weeks.add(clock.week_of(midnight))
     room = shifts.map(shift => if shift.runs_on(date) {
@@ -82,17 +90,37 @@ pub fn Board.new(needs: Map<Int, Size>, shifts: [Shift], team: Team) -> Board {
       .filter(i => person.shifts.map(names => names.has(shifts[i].name)) else true),
     latest_end: days.map(day => latest_end(person, day.date)),
     stints: List.filled(days.size, none),
+    is_promised: List.filled(days.size, false),
     slots_worked: List.filled(weeks.size, 0),
   })
 
-  Board {
+  var board = Board {
     rest: slots(team.rest),
     max_days_in_a_row: team.max_days_in_a_row,
     days,
     members,
+    useful_days: useful_dates.map(date => day_of[date]),
     need,
     lack: need,
   }
+
+  for i, person in team.people {
+    for promise in person.promised {
+      board.give(i, day_of[promise.date], promised_stint(promise, shifts))
+      board.members[i].is_promised[day_of[promise.date]] = true
+    }
+  }
+
+  board
+}
+
+// Each break is as early as it may be, until the search moves it.
+fn promised_stint(promise: Promise, shifts: [Shift]) -> Stint {
+  shift =
+    shifts.find_where(each => each.name == promise.shift) else panic("the policy has the shift")
+  start = slots(promise.start)
+  breaks = shifts[shift].breaks.map(pause => start + slots(pause.after.first))
+  Stint.of(Pattern { shift, start, breaks }, shifts)
 }
 
 fn latest_end(person: Person, date: Date) -> Int {
@@ -109,6 +137,9 @@ pub fn Board.shifts_of(self, person: Int) -> [Int] { @members[person].shifts }
 pub fn Board.slots_worked(self) -> Int { @members.sum(member => member.slots_worked.sum()) }
 
 pub fn Board.stint(self, person: Int, day: Int) -> Stint? { @members[person].stints[day] }
+
+// The person has to keep a promised stint, and only its breaks may move.
+pub fn Board.is_promised(self, person: Int, day: Int) -> Bool { @members[person].is_promised[day] }
 
 // Returns the share of their limit that the person would work in this day's week, with some more
 // slots. These are ratios of small whole numbers, so as floats they still compare exactly.

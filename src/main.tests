@@ -569,3 +569,207 @@ test "a mistake in a promise names its file and its entry" with scenarios {
     expect run_team(mornings([11], 1), hour, people) == refusal("team: {message}")
   })
 }
+
+// Returns a person's `promised`, in JSON. Each is a day of January 2027, a shift and its start.
+fn promised(entries: [(Int, Str, Str)]) -> Text {
+  objects = entries.map(((day, shift, start)) => {
+    `{"date": "2027-01-` + "{day}\", \"shift\": \"{shift}\", \"start\": \"{start}\"}"
+  })
+
+  `"promised": [` + objects.join(", ") + "]"
+}
+
+test "a promised shift isn't handed over to share the work" with scenarios {
+  people = `{"name": "A", "max_hours": 40}, {"name": "B", "max_hours": 8, `
+    + promised([(11, "Hour", "8:00")])
+    + "}"
+  stdout = """
+    Target: 80% of calls answered within 20 seconds
+
+    Roster
+    Date        Start  End    Shift  Agents  Breaks
+    2027-01-11  08:00  09:00  Hour        1
+
+    People
+    Name  Date        Start  End    Shift  Breaks
+    B     2027-01-11  08:00  09:00  Hour
+
+    Hours
+    Name  Week        Shifts  Hours  Limit
+    A     2027-01-11       0      0     40
+    B     2027-01-11       1      1      8
+
+    Predicted waits
+    Date        Time   Calls  Needed  Cover  In time %  Give up %  Wait s
+    2027-01-11  08:00    1.0       1      1      88.69       8.89     2.4
+    2027-01-11  08:30    1.0       1      1      88.69       8.89     2.4
+
+    Short half hours: none
+
+    Shifts: 1. Agent hours: 1 rostered, 1 needed, 0 short.
+
+    """
+  with_tool(() => {
+    expect run_team(mornings([11], 1), hour, people) == CommandResult { stdout }
+  })
+}
+
+test "the rest of the roster is fitted around a promised shift" with scenarios {
+  rows = mornings([11], 1) + "\n2027-01-11,09:00,1\n2027-01-11,09:30,1"
+  people = `{"name": "A", "max_hours": 40, `
+    + promised([(11, "Hour", "9:00")])
+    + `}, {"name": "B", "max_hours": 40, "promised": []}`
+  stdout = """
+    Name,Date,Start,End,Shift,Breaks
+    A,2027-01-11,09:00,10:00,Hour,
+    B,2027-01-11,08:00,09:00,Hour,
+
+    """
+  with_tool(() => {
+    expect run_team(rows, hour, people, "--csv people") == CommandResult { stdout }
+  })
+}
+
+test "a promised start stays though another would cover more" with scenarios {
+  rows = mornings([11], 1) + "\n2027-01-11,09:00,0"
+  person = `{"name": "A", "max_hours": 40, ` + promised([(11, "Hour", "8:30")]) + "}"
+  stdout = """
+    Target: 80% of calls answered within 20 seconds
+
+    Roster
+    Date        Start  End    Shift  Agents  Breaks
+    2027-01-11  08:30  09:30  Hour        1
+
+    People
+    Name  Date        Start  End    Shift  Breaks
+    A     2027-01-11  08:30  09:30  Hour
+
+    Hours
+    Name  Week        Shifts  Hours  Limit
+    A     2027-01-11       1      1     40
+
+    Predicted waits
+    Date        Time   Calls  Needed  Cover  In time %  Give up %  Wait s
+    2027-01-11  08:00    1.0       1      0       0.00     100.00
+    2027-01-11  08:30    1.0       1      1      88.69       8.89     2.4
+    2027-01-11  09:00    0.0       0      1
+
+    Short half hours
+    Date        Time   Needed  Cover  Short
+    2027-01-11  08:00       1      0      1
+
+    Shifts: 1. Agent hours: 1 rostered, 1 needed, 0.5 short.
+
+    """
+  with_tool(() => {
+    expect run_team(rows, hour, person) == CommandResult { exit_code: 1, stdout }
+  })
+}
+
+test "a promised shift's breaks are placed for the need" with scenarios {
+  rows = mornings([11], 1)
+    + "\n2027-01-11,09:00,0\n2027-01-11,09:30,1"
+    + "\n2027-01-12,08:00,1\n2027-01-12,08:30,0\n2027-01-12,09:00,1\n2027-01-12,09:30,1"
+  long = `{"name": "Long", "length": "2:00", "starts": ["8:00"], "breaks": [{"minutes": 30, "after": "0:30-1:00"}]}`
+  people = `{"name": "A", "max_hours": 40}, {"name": "B", "max_hours": 20, `
+    + promised([(12, "Long", "8:00"), (11, "Long", "08:00")])
+    + "}"
+  stdout = """
+    Name,Date,Start,End,Shift,Breaks
+    B,2027-01-11,08:00,10:00,Long,09:00-09:30
+    B,2027-01-12,08:00,10:00,Long,08:30-09:00
+
+    """
+  with_tool(() => {
+    expect run_team(rows, long, people, "--csv people") == CommandResult { stdout }
+  })
+}
+
+test "a promised shift stays on a date that has no calls, or no rows" with scenarios {
+  rows = mornings([11], 1) + "\n" + mornings([13], 0)
+  people = `{"name": "A", "max_hours": 40, `
+    + promised([(10, "Hour", "9:00")])
+    + `}, {"name": "B", "max_hours": 20, `
+    + promised([(12, "Hour", "8:30"), (13, "Hour", "8:00")])
+    + "}"
+  stdout = """
+    Target: 80% of calls answered within 20 seconds
+
+    Roster
+    Date        Start  End    Shift  Agents  Breaks
+    2027-01-10  09:00  10:00  Hour        1
+    2027-01-11  08:00  09:00  Hour        1
+    2027-01-12  08:30  09:30  Hour        1
+    2027-01-13  08:00  09:00  Hour        1
+
+    People
+    Name  Date        Start  End    Shift  Breaks
+    A     2027-01-10  09:00  10:00  Hour
+    A     2027-01-11  08:00  09:00  Hour
+    B     2027-01-12  08:30  09:30  Hour
+    B     2027-01-13  08:00  09:00  Hour
+
+    Hours
+    Name  Week        Shifts  Hours  Limit
+    A     2027-01-04       1      1     40
+    A     2027-01-11       1      1     40
+    B     2027-01-04       0      0     20
+    B     2027-01-11       2      2     20
+
+    Predicted waits
+    Date        Time   Calls  Needed  Cover  In time %  Give up %  Wait s
+    2027-01-11  08:00    1.0       1      1      88.69       8.89     2.4
+    2027-01-11  08:30    1.0       1      1      88.69       8.89     2.4
+    2027-01-13  08:00    0.0       0      1
+    2027-01-13  08:30    0.0       0      1
+
+    Short half hours: none
+
+    Shifts: 4. Agent hours: 4 rostered, 1 needed, 0 short.
+
+    """
+  with_tool(() => {
+    expect run_team(rows, hour, people) == CommandResult { stdout }
+  })
+}
+
+test "a night that's promised before the forecast covers its first morning" with scenarios {
+  rows = "2027-01-11,00:00,4\n2027-01-11,00:30,1"
+  kinds = `
+    {"name": "Night", "length": "2:00", "starts": ["23:00"]},
+    {"name": "Early", "length": "0:30", "starts": ["0:00"]}
+    `
+  people = `{"name": "A", "max_hours": 40}, {"name": "B", "max_hours": 8, `
+    + promised([(10, "Night", "23:00")])
+    + "}"
+  stdout = """
+    Name,Date,Start,End,Shift,Breaks
+    A,2027-01-11,00:00,00:30,Early,
+    B,2027-01-10,23:00,01:00,Night,
+
+    """
+  with_tool(() => {
+    expect run_team(rows, kinds, people, "--csv people") == CommandResult { stdout }
+  })
+}
+
+test "a shift that's promised far from any row still counts toward its person's limits"
+    with scenarios {
+  (hours, in_a_row) = each((3, 5), (40, 3))
+  person = `{"name": "A", "max_hours": `
+    + "{hours}, "
+    + promised([13, 14, 15].map(day => (day, "Hour", "8:00")))
+    + "}"
+  stdout = """
+    Name,Date,Start,End,Shift,Breaks
+    A,2027-01-13,08:00,09:00,Hour,
+    A,2027-01-14,08:00,09:00,Hour,
+    A,2027-01-15,08:00,09:00,Hour,
+    A,2027-01-18,08:00,09:00,Hour,
+
+    """
+  with_tool(() => {
+    outcome = run_team(mornings([12, 16, 18], 1), hour, person, "--csv people", in_a_row)
+    expect outcome.exit_code == 1 and outcome.stdout == stdout
+  })
+}

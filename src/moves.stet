@@ -42,8 +42,10 @@ pub fn Search.new(take board: Board, shifts: [Shift], take prices: Prices) -> Se
 // Tries one change.
 pub fn Search.step(edit self) {
   person = @below(@board.people())
-  day = @below(@board.day_count())
+  choice = @below(@board.useful_days.size)
+  day = @board.useful_days[choice]
   if @board.shifts_of(person).is_empty() { return }
+  if @board.is_promised(person, day) { return @move_breaks(person, day) }
   match @below(20) {
     0..=3 => @trade(person, day)
     4..=6 => @rebuild(person, day)
@@ -53,6 +55,11 @@ pub fn Search.step(edit self) {
       @add(person, day)
     }
   }
+}
+
+fn Search.move_breaks(edit self, person: Int, day: Int) {
+  stint = @board.stint(person, day) else panic("a promised shift stays")
+  @replace(person, day, stint, day, stint.shift, stint.start)
 }
 
 fn Search.add(edit self, person: Int, day: Int) {
@@ -147,6 +154,7 @@ fn Search.rebuild(edit self, person: Int, day: Int) {
   for i in 0..=@below(3) {
     other = if i == 0 { day } else { @day_near(day) else continue }
     stint = @board.stint(person, other) else continue
+    if @board.is_promised(person, other) { continue }
     gain -= @gain(other, stint, stint.on_phones)
     @clear(person, other)
   }
@@ -181,7 +189,9 @@ fn Search.good_stint(edit self, person: Int, day: Int) -> (Stint, F64)? {
   (try best, best_gain)
 }
 
+// A promised stint stays, so a trade that needs its day is undone.
 fn Search.clear(edit self, person: Int, day: Int) {
+  if @board.is_promised(person, day) { return }
   stint = @board.release(person, day)
   @undos.push(Undo { person, day, stint })
 }

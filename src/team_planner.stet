@@ -18,8 +18,8 @@ pub fn propose(
   claim result.size == team.people.size
   claim every i, each in result { each.person == team.people[i] }
 
-  empty = Board(needs, shifts, team)
-  var board = annealing.improve(empty, shifts, steps else annealing.steps_per_round(empty))
+  promised = Board(needs, shifts, team)
+  var board = annealing.improve(promised, shifts, steps else annealing.steps_per_round(promised))
   settle(edit board, shifts)
   board.schedules(shifts, team)
 }
@@ -41,6 +41,7 @@ fn settle(edit board: Board, shifts: [Shift]) {
 
 // Returns true if it changed what the person does on this day.
 fn settle_day(edit board: Board, shifts: [Shift], person: Int, day: Int) -> Bool {
+  if board.is_promised(person, day) { return false }
   stint = board.stint(person, day) else {
     board.give(person, day, most_helpful(board, shifts, person, day) else return false)
     return true
