@@ -1,5 +1,5 @@
 import random
-import ./sketches { any_line }
+import ./sketches { any_line, any_promised_line }
 import ./roster
 
 test "a stint gives back the pattern that it was made from" (seed: u32) {
@@ -12,12 +12,13 @@ test "a stint gives back the pattern that it was made from" (seed: u32) {
 test "a person can take a stint exactly when the checks permit it, and cover is counted as theirs" (
   seed: u32,
 ) {
-  line = any_line(seed)
+  line = if each(false, true) { any_promised_line(seed) } else { any_line(seed) }
   patterns = line.patterns()
   var board = Board(line.needs, line.shifts, line.team), rng = random.new(seed)
   for _ in 0..150 {
     person = rng.below(board.people())
     day = rng.below(board.day_count())
+    if board.is_promised(person, day) { continue }
     stint = Stint.of(patterns[rng.below(patterns.size)], line.shifts)
     _ = board.release(person, day)
     can_take = board.can_take(person, day, stint)

@@ -28,10 +28,13 @@ pub type Plan {
     every work: Work { agents_on(@duties, work) == people_on(schedules, work) }
   }
 
-// Each of the team's people has a schedule, in their order, and it keeps to their limits.
+// Each of the team's people has a schedule, in their order. It keeps to their limits, and has every
+// shift that they were promised.
 spec fn are_schedules_of(schedules: [Schedule], team: Team) -> Bool {
   schedules.size == team.people.size and every i, each in schedules {
-    each.person == team.people[i] and schedule.keeps_limits(each, team)
+    each.person == team.people[i]
+      and schedule.keeps_limits(each, team)
+      and schedule.keeps_promises(each)
   }
 }
 
@@ -91,6 +94,8 @@ fn checked_schedules(needs: Map<Int, Size>, policy: Policy, team: Team) -> List<
   if not schedules.all(each => each.is_within_limits(team)) {
     panic("a shift breaks a person's limits")
   }
+
+  if not schedules.all(each => each.has_promised_shifts()) { panic("a promised shift was lost") }
 
   schedules
 }

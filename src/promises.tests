@@ -1,5 +1,9 @@
+import random
 import ./queue { Traffic }
 import ./samples { monday, policy_with }
+import ./sketches { any_line }
+
+const traffic = Traffic { calls: 1.0, handle_seconds: 240.0, patience_seconds: 90.0 }
 
 const kinds = `
   {"name": "Day", "length": "8:00", "starts": ["8:00-9:30"], "max_per_day": 2},
@@ -24,7 +28,6 @@ const any_hours = `"max_hours": 168`
 fn complaint(people: [Text]) -> Text {
   shifts = policy_with(kinds).shifts
   named = List.filled_by(people.size, i => `{"name": "P` + "{i}\", {people[i]}}").join(", ")
-  traffic = Traffic { calls: 1.0, handle_seconds: 240.0, patience_seconds: 90.0 }
   rows = [0, 9].map(day => HalfHour { start: monday("12:00") + day * clock.day, traffic })
   staff = team.parse(`{"rest": "11:00", "max_days_in_a_row": 3, "people": [` + named + "]}", shifts)
   check(staff, shifts, rows) catch e { return "{e}" }
@@ -84,6 +87,20 @@ test "the first promise in the file that takes its person past a limit is pointe
     for later in ["20 Day 8:00", "21 Day 8:00"] {
       expect complaint([person(limits, promised + [later])])
         == "\"people[0].promised[{last}]\": {limit.when_broken}"
+    }
+  }
+}
+
+test "promises are accepted exactly when a plan's checks would permit them" (seed: u32) {
+  var line = any_line(seed), rng = random.new(~seed)
+  rows = line.needs.keys().map(start => HalfHour { start, traffic })
+  for _ in 0..40 {
+    more = line.with_any_promise(edit rng)
+    if more.permits_promises() {
+      check(more.team, more.shifts, rows)
+      line = more
+    } else {
+      expect check(more.team, more.shifts, rows) fails Mistake { .. }
     }
   }
 }

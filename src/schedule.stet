@@ -1,9 +1,9 @@
-// Who works which shifts, whether that keeps to their limits, and the roster that it adds up to.
-// None of this depends on how the shifts were found.
+// Who works which shifts, whether that keeps to their limits and promises, and the roster that it
+// adds up to. None of this depends on how the shifts were found.
 import ./clock
 import ./policy { Shift, weekday, weekday_of }
 import ./roster { Duty, Span }
-import ./team { Person, Team }
+import ./team { Person, Promise, Team }
 
 // One shift, as one person works it.
 pub data Work { shift: Text, hours: Span, breaks: List<Span> }
@@ -136,6 +136,26 @@ pub proof fn time_off_is_never_worked(schedule: Schedule, team: Team, minute: In
         }
     }
   }
+}
+
+// It's the promised shift, on its date and from its start.
+pub spec fn is_as_promised(work: Work, promise: Promise) -> Bool {
+  work.shift == promise.shift
+    and work.hours.start == promise.date.day_number() * 1440 + promise.start.minutes
+}
+
+pub spec fn keeps_promises(schedule: Schedule) -> Bool {
+  every promise in schedule.person.promised {
+    any work in schedule.works { is_as_promised(work, promise) }
+  }
+}
+
+pub fn Schedule.has_promised_shifts(self) -> Bool {
+  claim result == keeps_promises(self)
+
+  @person.promised.all(promise => {
+    @works.any(work => work.hours.start == promise.moment() and work.shift == promise.shift)
+  })
 }
 
 // The agents on the roster who have this shift, with these times and breaks.

@@ -72,6 +72,19 @@ test "the limit that's broken is named" {
   }
 }
 
+test "a promise is kept only by its own shift, on its date and from its start" {
+  person = team_with(`
+    {"name": "Ann", "max_hours": 8, "promised": [{"date": "2027-01-13", "shift": "B", "start": "9:00"},
+                                                 {"date": "2027-01-11", "shift": "A", "start": "8:00"}]}
+    `).people[0]
+  wednesday = work(2, "9:00", 60, "B")
+  works = [work(0, "8:00", 60), work(1, "8:00", 60), wednesday]
+  expect Schedule { person, works }.has_promised_shifts()
+
+  near_miss = each(work(0, "8:00", 60, "B"), work(0, "8:30", 60), work(1, "8:00", 60))
+  expect not Schedule { person, works: [near_miss, wednesday] }.has_promised_shifts()
+}
+
 test "people share a row of the roster only if their shift, times and breaks are the same" {
   shifts = policy_with(`
     {"name": "B", "length": "1:00", "starts": ["8:00"]}, {"name": "A", "length": "1:00", "starts": ["8:00"]}

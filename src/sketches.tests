@@ -3,10 +3,10 @@ import random
 import ./clock { Hours, Window }
 import ./patterns { Pattern }
 import ./policy { Break, Shift, Weekday }
-import ./roster
+import ./roster { Span }
 import ./samples { monday }
-import ./schedule { Schedule }
-import ./team { Person, Team, WeeklyHours }
+import ./schedule { Schedule, Work }
+import ./team { Person, Promise, Team, WeeklyHours }
 
 pub data Line { needs: Map<Int, Size>, shifts: List<Shift>, team: Team }
 
@@ -103,6 +103,53 @@ pub fn Line.patterns(self) -> List<Pattern> {
 
 // Asks the same checks that a plan has to pass.
 pub fn Line.permits(self, schedules: [Schedule]) -> Bool {
-  schedules.all(each => each.is_within_limits(@team))
+  schedules.all(each => each.is_within_limits(@team) and each.has_promised_shifts())
     and roster.is_permitted(schedule.duties(schedules, @shifts), @shifts)
+}
+
+// Returns the line with one more promise, for any of its people. It's on a date that's in range,
+// and usually at a permitted start, but it may break any limit.
+pub fn Line.with_any_promise(self, edit rng: random.Rng) -> Line {
+  starts = @needs.keys()
+  first = clock.midnight_before(starts[0]) - clock.day
+  dates = (starts[starts.size - 1] - first) / clock.day + 1
+  shift = @shifts[rng.below(@shifts.size)]
+  promise = Promise {
+    date: clock.date_of(first + rng.below(dates) * clock.day),
+    shift: shift.name,
+    start: hours(shift.starts[rng.below(2)].first.minutes / 30 + one_of(edit rng, [0, 0, 0, 1, 2])),
+  }
+
+  var line = copy self
+  line.team.people[rng.below(@team.people.size)].promised.push(promise)
+  line
+}
+
+// Asks those checks about a roster of just the promised shifts.
+pub fn Line.permits_promises(self) -> Bool {
+  @permits(@team.people.map(person => {
+    works = person.promised.map(promise => {
+      shift = @shifts.first_where(shift => shift.name == promise.shift) else panic("it's listed")
+      start = promise.moment()
+      breaks = shift.breaks.map(pause => {
+        from = start + pause.after.last.minutes
+        Span { start: from, end: from + pause.minutes }
+      })
+
+      Work { shift: shift.name, hours: Span { start, end: start + shift.length.minutes }, breaks }
+    })
+
+    Schedule { person, works: works.sorted_by(work => work.hours.start) }
+  }))
+}
+
+// The same line as `any_line` gives, with anything from a few of its shifts promised to nearly all.
+pub fn any_promised_line(seed: u32) -> Line {
+  var line = any_line(seed), rng = random.new(~seed)
+  for _ in 0..one_of(edit rng, [5, 20, 80]) {
+    more = line.with_any_promise(edit rng)
+    if more.permits_promises() { line = more }
+  }
+
+  line
 }

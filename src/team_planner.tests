@@ -3,8 +3,9 @@ import time { Date }
 import ./roster
 import ./samples { monday, policy_with, team_with }
 import ./schedule { Work }
-import ./sketches { Line, any_line }
+import ./sketches { Line, any_line, any_promised_line }
 import ./clock { Hours }
+import ./team { Promise }
 
 fn Line.missing(self, schedules: [Schedule]) -> Int {
   duties = schedule.duties(schedules, @shifts)
@@ -49,7 +50,9 @@ fn Line.expect_settled(self, schedules: [Schedule]) {
 
   for keeper, kept in schedules {
     for i, work in kept.works {
-      // No shift could be dropped.
+      if kept.person.promised.any(promise => promise.moment() == work.hours.start) { continue }
+
+      // No shift could be dropped, unless it's promised.
       var fewer = copy schedules
       _ = fewer[keeper].works.remove(i)
       expect @missing(fewer) > missing
@@ -71,6 +74,12 @@ test "it keeps every limit, and no shift could be added, dropped or better share
   line = any_line(seed)
 
   // That doesn't depend on how far the search got.
+  line.expect_settled(propose(line.needs, line.shifts, line.team, steps: each(0, 3)))
+}
+
+test "it keeps every promise, and the other shifts are settled around them" (seed: u32) {
+  set_time_limit(120s)
+  line = any_promised_line(seed)
   line.expect_settled(propose(line.needs, line.shifts, line.team, steps: each(0, 3)))
 }
 
@@ -153,9 +162,7 @@ fn Line.least_cost(self, schedules: [Schedule], choices: [(Int, Work)]) -> (Int,
   least
 }
 
-test "on 200 tiny lines, no roster is better by the aims" {
-  set_time_limit(120s)
-  var rng = random.new(each(0..200))
+fn tiny_line(edit rng: random.Rng) -> Line {
   kinds = `
     {"name": "A", "length": "1:30", "starts": ["8:00-8:30"], "max_per_day": 1,
      "breaks": [{"minutes": 30, "after": "0:30-1:00"}]},
@@ -167,7 +174,7 @@ test "on 200 tiny lines, no roster is better by the aims" {
     `{"name": "P` + "{i}\", \"max_hours\": {F64(1 + rng.below(8)) / 2.0}{limits[rng.below(4)]}}"
   })
 
-  line = Line {
+  Line {
     needs: daily_needs(List.filled_by(3, _ => List.filled_by(4, _ => rng.below(4)))),
     shifts: policy_with(kinds).shifts,
     team: Team {
@@ -176,11 +183,54 @@ test "on 200 tiny lines, no roster is better by the aims" {
       max_days_in_a_row: 1 + rng.below(3),
     },
   }
+}
 
+test "on 200 tiny lines, no roster is better by the aims" {
+  set_time_limit(120s)
+  var rng = random.new(each(0..200))
+  line = tiny_line(edit rng)
   works = line.conceivable_works().filter(work => work.hours.start > monday("0:00"))
   choices = works.flat_map(work => [(0, work), (1, work)])
   nobody = line.team.people.map(person => Schedule { person, works: [] })
   expect line.cost(propose(line.needs, line.shifts, line.team)) == line.least_cost(nobody, choices)
+}
+
+test "on 200 tiny lines with promises, no roster that keeps them is better by the aims" {
+  set_time_limit(120s)
+  var rng = random.new(each(0..200))
+  var line = tiny_line(edit rng)
+  works = line.conceivable_works()
+  for _ in 0..6 {
+    work = works[rng.below(works.size)]
+    start = Hours { minutes: work.hours.start.floor_mod(clock.day) }
+    var more = copy line
+    more.team.people[rng.below(2)].promised.push(Promise {
+      date: clock.date_of(work.hours.start),
+      shift: work.shift,
+      start,
+    })
+
+    if more.permits_promises() { line = more }
+  }
+
+  // The best roster is sought from every placing of the promised shifts' breaks.
+  var beginnings: List<List<Schedule>> = [
+    line.team.people.map(person => Schedule { person, works: [] }),
+  ]
+  for i, person in line.team.people {
+    for promise in person.promised {
+      ways =
+        works.filter(work => work.hours.start == promise.moment() and work.shift == promise.shift)
+      beginnings = beginnings.flat_map(schedules => ways.map(work => with_work(schedules, i, work)))
+    }
+  }
+
+  choices =
+    works.filter(work => work.hours.start > monday("0:00")).flat_map(work => [(0, work), (1, work)])
+  proposed = propose(line.needs, line.shifts, line.team)
+  expect line.permits(proposed)
+  expect line.cost(proposed)
+    == beginnings.map(schedules => line.least_cost(schedules, choices)).min()
 }
 
 test "the same line always gives the same roster" {
