@@ -1,7 +1,8 @@
 #!/usr/bin/env python3
 # Runs the built program with generated teams, and checks what's printed by other means: all that
 # audit.py does, each person's limits, that the people add up to the roster, their hours, and that no
-# shift could be added, dropped or better shared.
+# shift could be added, dropped or better shared. Then it promises some of those shifts, and checks
+# all that again, and that each promise is kept.
 import collections, datetime, json, math, random
 from fractions import Fraction
 import audit
@@ -50,6 +51,10 @@ def slots_touched(start, end):
     return set(range(start // 30, math.ceil(end / 30)))
 
 
+def promised_starts(person):
+    return {audit.minute(promise["date"], promise["start"]): promise["shift"] for promise in person.get("promised", [])}
+
+
 def helpful_works(policy, rows, lack):
     """Yields each shift that has room, and whose breaks can be placed so that it covers a short half hour."""
     started = collections.Counter((row["Date"], row["Shift"]) for row in rows)
@@ -75,6 +80,7 @@ def check_people(rows, roster, waits, policy, team):
         == [(person["name"], work) for person, works in staff for work in sorted(works)]
     for person, works in staff:
         assert keeps_limits(works, person, team), person
+        assert promised_starts(person).items() <= {(work.start, work.shift) for work in works}, person
 
     def key(row):
         return tuple(row[column] for column in ["Date", "Start", "End", "Shift", "Breaks"])
@@ -86,8 +92,10 @@ def check_people(rows, roster, waits, policy, team):
     for work in helpful_works(policy, rows, lack):
         assert not any(keeps_limits(works + [work], person, team) for person, works in staff), work
 
+    promised = {(person["name"], start) for person in team["people"] for start in promised_starts(person)}
     for row in rows:
         start, end, _ = work_of(row)
+        if (row["Name"], start) in promised: continue
         rests = [slots_touched(start + pause.start, start + pause.stop) for pause in audit.breaks(row)]
         assert any(lack.get(slot, -1) >= 0 for slot in slots_touched(start, end).difference(*rests)), row
 
@@ -96,6 +104,7 @@ def check_people(rows, roster, waits, policy, team):
 
     for keeper, kept in staff:
         for work in kept:
+            if (keeper["name"], work.start) in promised: continue
             keeper_load = load(keeper, kept, week_of(work))
             for person, works in staff:
                 if load(person, works + [work], week_of(work)) < keeper_load:
@@ -129,6 +138,18 @@ def random_team(rng, policy):
     }
 
 
+def audit_team(forecast, policy, team):
+    """Checks every table, and returns that of the people."""
+    with open("team.json", "w") as out:
+        json.dump(team, out)
+
+    roster, waits, short = audit.audit(forecast, policy, *WITH_TEAM)
+    (people, _), (hours, _) = audit.sheet("people", *WITH_TEAM), audit.sheet("hours", *WITH_TEAM)
+    check_hours(hours, check_people(people, roster, waits, policy, team))
+    audit.check_report(policy["target"], roster, waits, short, [("People", people), ("Hours", hours)], WITH_TEAM)
+    return people
+
+
 for seed in range(20):
     print("team", seed)
     rng = random.Random(seed)
@@ -139,10 +160,12 @@ for seed in range(20):
         forecast = [row._replace(calls=round(row.calls / 100, 1)) for row in forecast]
     forecast *= rng.choice([1, 2])
     team = random_team(rng, policy)
-    with open("team.json", "w") as out:
-        json.dump(team, out)
+    rows = audit_team(forecast, policy, team)
 
-    roster, waits, short = audit.audit(forecast, policy, *WITH_TEAM)
-    (people, _), (hours, _) = audit.sheet("people", *WITH_TEAM), audit.sheet("hours", *WITH_TEAM)
-    check_hours(hours, check_people(people, roster, waits, policy, team))
-    audit.check_report(policy["target"], roster, waits, short, [("People", people), ("Hours", hours)], WITH_TEAM)
+    # The calls move to other times, so that some of the promised shifts are no longer needed.
+    share = rng.choice([0.2, 0.6, 0.95])
+    for person in team["people"]:
+        person["promised"] = [{"date": row["Date"], "shift": row["Shift"], "start": row["Start"]}
+                              for row in rows if row["Name"] == person["name"] and rng.random() < share]
+        rng.shuffle(person["promised"])
+    audit_team(forecast[::-1], policy, team)
