@@ -41,13 +41,19 @@ def write_team(people):
         json.dump({"rest": "11:00", "max_days_in_a_row": IN_A_ROW, "people": people}, out)
 
 
+def date_text(day):
+    return f"{FIRST_DAY + datetime.timedelta(day):%Y-%m-%d}"
+
+
 def calls_by_need():
     audit.write_inputs([Row(calls) for calls in range(3000)], policy_of([]))
     return {int(row["Needed"]): float(row["Calls"]) for row in audit.sheet("waits")[0]}
 
 
 def random_person(rng, name, shifts, need, started):
-    """Gives a person random shifts within random limits, and adds them to `need` and `started`."""
+    """Gives a person random shifts within random limits, and adds them to `need` and `started`.
+    They're all promised."""
+    promised = []
     own = rng.sample(shifts, rng.choice([1, len(shifts)]))
     days = rng.sample(range(7), rng.choice([5, 7]))
 
@@ -73,15 +79,16 @@ def random_person(rng, name, shifts, need, started):
         for offset in set(range(0, length, 30)).difference(rests):
             need[(start + offset) // 30] += 1
         started[shift["name"]][day] += 1
+        promised.append({"date": date_text(day), "shift": shift["name"], "start": f"{start // 60 % 24}:{start % 60:02}"})
         worked, free_from, run = worked + length, start + length + REST, run + 1
         most = max(most, worked)
 
     return {"name": name, "max_hours": most / 60, "shifts": [shift["name"] for shift in own],
             "days": [DAYS[day] for day in days],
-            "away": [f"{FIRST_DAY + datetime.timedelta(day):%Y-%m-%d}" for day in away]}
+            "away": [date_text(day) for day in away], "promised": promised}
 
 
-def search(rng, line, people, weeks):
+def search(rng, line, people, weeks, share_promised=0):
     """Returns the agent half hours missing and needed, and the seconds that the program took."""
     shifts = shifts_of(line)
     need, started = [0] * (weeks * 7 * 48), collections.defaultdict(collections.Counter)
@@ -89,6 +96,9 @@ def search(rng, line, people, weeks):
     if rng.random() < 0.5:
         for shift in shifts:
             shift["max_per_day"] = max(started[shift["name"]].values(), default=0)
+
+    for person in staff:
+        person["promised"] = [promise for promise in person["promised"] if rng.random() < share_promised]
 
     audit.write_inputs([Row(CALLS[agents]) for agents in need], policy_of(shifts))
     write_team(staff)
@@ -98,7 +108,8 @@ def search(rng, line, people, weeks):
     seconds = os.times().children_user - before
     assert [int(row["Needed"]) for row in waits] == need
     missing = sum(max(int(row["Needed"]) - int(row["Cover"]), 0) for row in waits)
-    print(f"{people} people, {weeks} weeks: {missing} of {sum(need)} missing, in {seconds:.1f} s", flush=True)
+    print(f"{people} people, {weeks} weeks, {share_promised:.0%} promised:",
+          f"{missing} of {sum(need)} missing, in {seconds:.1f} s", flush=True)
     return missing, sum(need), seconds
 
 
@@ -108,27 +119,32 @@ def rostered(*options):
     return sum(int(duty["Agents"]) * len(audit.hours(duty)) for duty in roster)
 
 
+def search_weeks(shares_promised):
+    results = [search(random.Random(seed), LINES[seed % 6], [5, 12, 30, 100][seed // 6 % 4], 1,
+                      shares_promised[seed % len(shares_promised)])
+               for seed in range(int(sys.argv[1]) if sys.argv[1:] else 24)]
+
+    assert all(100 * missing <= needed for missing, needed, _ in results)
+    assert 1000 * sum(missing for missing, _, _ in results) <= sum(needed for _, needed, _ in results)
+    assert all(seconds < 15 for _, _, seconds in results)
+
+
 CALLS = calls_by_need()
 
-results = []
-for seed in range(int(sys.argv[1]) if sys.argv[1:] else 24):
-    results.append(search(random.Random(seed), LINES[seed % 6], [5, 12, 30, 100][seed // 6 % 4], 1))
+if __name__ == "__main__":
+    search_weeks([0])
 
-assert all(100 * missing <= needed for missing, needed, _ in results)
-assert 1000 * sum(missing for missing, _, _ in results) <= sum(needed for _, needed, _ in results)
-assert all(seconds < 15 for _, _, seconds in results)
+    # README.md promises under a minute. This allows for a machine that's half as fast.
+    missing, needed, seconds = search(random.Random(0), LINES[3], 300, 4)
+    assert 1000 * missing <= needed and seconds < 120
 
-# README.md promises under a minute. This allows for a machine that's half as fast.
-missing, needed, seconds = search(random.Random(0), LINES[3], 300, 4)
-assert 1000 * missing <= needed and seconds < 120
-
-# A team with hours to spare works about as few as the roster that has no team.
-write_team([{"name": f"P{i}", "max_hours": 40} for i in range(60)])
-for line in LINES:
-    # Every line can cover 8:00 to 20:00.
-    need = [round(2 + (10 - slot // 48) * math.sin((slot % 48 - 16) * math.pi / 24)) if 16 <= slot % 48 < 40 else 0
-            for slot in range(7 * 48)]
-    audit.write_inputs([Row(CALLS[agents]) for agents in need], policy_of(shifts_of(line)))
-    ratio = rostered("--team", "team.json") / rostered()
-    print(f"{ratio:.3f} of the hours without a team")
-    assert ratio <= 1.02
+    # A team with hours to spare works about as few as the roster that has no team.
+    write_team([{"name": f"P{i}", "max_hours": 40} for i in range(60)])
+    for line in LINES:
+        # Every line can cover 8:00 to 20:00.
+        need = [round(2 + (10 - slot // 48) * math.sin((slot % 48 - 16) * math.pi / 24))
+                if 16 <= slot % 48 < 40 else 0 for slot in range(7 * 48)]
+        audit.write_inputs([Row(CALLS[agents]) for agents in need], policy_of(shifts_of(line)))
+        ratio = rostered("--team", "team.json") / rostered()
+        print(f"{ratio:.3f} of the hours without a team")
+        assert ratio <= 1.02
