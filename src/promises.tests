@@ -74,6 +74,7 @@ test "the first promise in the file that takes its person past a limit is pointe
     (any_hours + `, "away": ["2027-01-12"]`, ["13 Day 8:00", "12 Day 8:00"], :away),
     (any_hours + `, "away": ["2027-01-12"]`, ["11 Night 23:00"], :away),
     (any_hours, ["11 Day 8:00", "11 Day 8:00"], :one_a_date),
+    (`"max_hours": 16`, ["11 Day 8:00", "13 Day 8:00", "13 Day 8:00"], :one_a_date),
     (any_hours, ["11 Night 23:00", "14 Day 8:00", "11 Day 8:00"], :one_a_date),
     (any_hours, ["11 Day 9:30", "10 Night 23:00"], :rest),
     (`"max_hours": 7.5`, ["10 Day 8:00"], :max_hours),

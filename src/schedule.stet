@@ -101,14 +101,15 @@ fn Work.broken_limit(self, person: Person) -> Limit? {
 pub fn Schedule.broken_limit(self, team: Team) -> Limit? {
   claim (result is none) == keeps_limits(self, team)
 
-  in_a_row = team.max_days_in_a_row
-  for i, work in @works {
-    if i > 0 {
-      previous = @works[i - 1]
-      if previous.day() >= work.day() { return :one_a_date }
-      if work.hours.start - previous.hours.end < team.rest.minutes { return :rest }
-    }
+  // These come first, since a shift that's listed twice is likely to pass the week's hours too.
+  for i in 1..@works.size {
+    previous = @works[i - 1]
+    if previous.day() >= @works[i].day() { return :one_a_date }
+    if @works[i].hours.start - previous.hours.end < team.rest.minutes { return :rest }
+  }
 
+  in_a_row = team.max_days_in_a_row
+  for work in @works {
     if work.broken_limit(@person) is some(limit) { return limit }
     if @minutes_in(work.week()) > @person.max_hours.minutes { return :max_hours }
     if @starts_since(work.day(), in_a_row) > in_a_row { return :max_days_in_a_row }
