@@ -62,6 +62,11 @@ fn make_plan(options: Options) -> Plan {
     }
   }
 
+  // The team's promises were accepted too, for that policy and that forecast.
+  claim before Plan.new(planned, followed, named) {
+    if named is some(staff) { promises.check(staff, followed.shifts, planned) returned _ }
+  }
+
   policy_text = read(options.policy)
   forecast_text = read(options.forecast)
   rules = policy.parse(policy_text) catch e { fail Failure.bad_input("{options.policy}: {e}") }

@@ -44,9 +44,27 @@ data Setting {
   taken: Map<(Text, Date), Int>,
 }
 
+// It starts on a date from the day before `first` to `last`, which are counted from 1970-01-01.
+spec fn is_in_range(promise: Promise, first: Int, last: Int) -> Bool {
+  first - 1 <= promise.date.day_number() <= last and promise.start.minutes < 1440
+}
+
 // Fails with the first promise in the file that can't be kept with those before it.
 pub fn check(team: Team, shifts: [Shift], forecast: [HalfHour]) {
   require not forecast.is_empty()
+
+  // No later check of a plan looks at this.
+  claim if succeeds {
+    every person in team.people {
+      every promise in person.promised {
+        is_in_range(
+          promise,
+          forecast[0].start.floor_div(1440),
+          forecast[forecast.size - 1].start.floor_div(1440),
+        )
+      }
+    }
+  }
 
   first = clock.date_of(forecast[0].start)
   last = clock.date_of(forecast[forecast.size - 1].start)
@@ -68,6 +86,12 @@ pub fn check(team: Team, shifts: [Shift], forecast: [HalfHour]) {
 
 // Returns a reason why the person can't be promised all of these, if there is one.
 fn Setting.objection(self, person: Person, promised: [Promise]) -> Reason? {
+  claim if result is none {
+    every promise in promised {
+      is_in_range(promise, @first.day_number(), @last.day_number())
+    }
+  }
+
   var works = List<Work>()
   for promise in promised {
     if not (@first.day_number() - 1 <= promise.date.day_number() <= @last.day_number()) {

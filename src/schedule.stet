@@ -159,6 +159,17 @@ pub fn Schedule.has_promised_shifts(self) -> Bool {
   })
 }
 
+// The harm to rule out: somebody is given a shift on a promised date that isn't the one that they
+// were told.
+pub proof fn promised_date_has_no_other_shift(schedule: Schedule, team: Team, promise: Promise) {
+  require keeps_limits(schedule, team), keeps_promises(schedule)
+  require schedule.person.promised.has(promise), promise.start.minutes < 1440
+
+  claim every work in schedule.works {
+    if day_of(work) == promise.date.day_number() { is_as_promised(work, promise) }
+  }
+}
+
 // The agents on the roster who have this shift, with these times and breaks.
 pub spec fn agents_on(duties: [Duty], work: Work) -> Int {
   duties.sum(
