@@ -79,6 +79,7 @@ works, so the cover, the waits and the exit code are your real team's. The polic
 | `shifts` | The policy's shifts that they may work: `["Full day"]`. Leave it out for all |
 | `days` | The days on which they may start one: `["mon", "tue"]`. Leave it out for every day |
 | `away` | Dates that no part of their shift may fall on: `["2027-01-12"]`. It may be left out |
+| `promised` | Shifts that you've already told them, as below. It may be left out |
 
 A shift belongs to the date that it starts on, and counts whole, with its breaks, in that date's
 week. Nobody starts two on one date. Two more tables follow the roster:
@@ -94,6 +95,32 @@ week. Nobody starts two on one date. Two more tables follow the roster:
 Nobody could work one more shift that helps a short half hour, and no shift could be dropped without
 adding shortage. Work is shared by load, which is a week's hours divided by `max_hours`: nobody
 keeps a shift that someone else could take and still have a lower load than the keeper has now.
+A promised shift is never dropped or shared.
+
+### Promised shifts
+A small change to your files can move most of a roster. To plan again without moving the shifts that
+you've told people, list them in each person's `promised`, in any order. It may be empty.
+
+    {"name": "Ada", "max_hours": 37.5,
+     "promised": [{"date": "2027-01-11", "shift": "Full day", "start": "8:30"}]}
+
+| Name | Meaning |
+|-|-|
+| `date` | The date that the shift starts on: from the day before the forecast's first date to its last date, whether or not that date has rows |
+| `shift` | The name of one of the policy's shifts |
+| `start` | A time of day, on the hour or the half hour |
+
+Each entry needs all three, and has no others. That person works that shift from that start, even if
+the calls don't need it or another start would cover more, and the rest of the roster is fitted
+around it. It's in the tables, the cover and the totals like any other. Its breaks are placed for
+the need, so they can move from one run to the next, and the person may be given more shifts on
+other dates.
+
+**A promise doesn't override the policy or a person's limits.** One that breaks them, alone or with
+the promises before it in the file, is refused like any other mistake. So when you give someone
+leave, take out their promised shifts that fall on it:
+
+    staffing: team.json: "people[1].promised[0]": some of it falls on a date that the person is away
 
 ## Limits
 - **A run knows nothing of shifts worked outside it.** Everyone begins it rested, with no days in a
@@ -126,11 +153,13 @@ With a team, the search is simulated annealing over each person's shifts, starts
 the same aims over the whole forecast. It tries a fixed number of changes from a fixed seed, so the
 same files always give the same roster. A week for 100 people takes about 2 seconds, and four weeks
 for 300 about 20, or over a minute if everyone works 24-hour shifts with six breaks. The time grows
-with the people times the days.
+with the people times the days. Promised shifts make it quicker, since only their breaks can move.
 
 **How near it comes.** On 240 generated weeks that a team of 5 to 100 could just cover, with no hour
 to spare, it covered 196 in full. The worst was short by 0.54% of the agent hours needed, and all
-together by 0.03%. So a few short half hours don't show that your team can't cover them.
+together by 0.03%. So a few short half hours don't show that your team can't cover them. With
+from a fifth to all of the covering roster promised, it covered 219 in full, and the worst was short
+by 0.29%.
 
 ## What's proved, and what isn't
 **Proved,** for every run that finishes:
@@ -149,6 +178,7 @@ together by 0.03%. So a few short half hours don't show that your team can't cov
   of it. So at no minute are fewer on the phones than were counted.
 - With a team, for each shift with its times and breaks, the roster has exactly as many agents as
   there are people's shifts like it.
+- Every promise that's accepted is on a date from the day before the forecast to its last.
 - Each half hour's prediction is what the model gave for its traffic, that cover and your target's
   wait.
 - The table of short half hours has a row for each whose cover is less than its need, and no other.
@@ -168,6 +198,10 @@ With a team, it's checked in the same way that nobody's shifts break one of thei
 is proved to accept exactly the shifts that keep to them all, and that then nobody is at work for
 any minute of a date away, of another of their shifts, or of the rest after one.
 
+It's also checked that everyone has each of their promised shifts, on its date and from its start.
+That check is proved to accept exactly the plans that do, and that then nobody starts any other
+shift on a promised date.
+
 **Only tested:**
 - The model's numbers, which rest on the C library. They agree with a simulation of the calls, and
   with a high-precision reference to 9 places, or to one part in ten million at the ends of the
@@ -182,9 +216,13 @@ any minute of a date away, of another of their shifts, or of the rest after one.
   generated teams, and on 200 tiny lines no possible roster is better. test/team_search.py tries 24
   of the weeks above (or 240, if it's given that number), times four weeks for 300 people, and
   checks that an ample team works at most 2% more hours than the roster with no team.
+- That promises are refused just when they break the policy or a limit, and which one is pointed
+  out. The tests of a team's roster on generated teams and tiny lines are also run with promises,
+  and test/promised_search.py tries the same weeks with promises, and times two weeks for 100.
 - Reading the files, and printing. test/audit.py, which needs python3, runs the built command on a
   month, on the largest load and on 40 generated lines. It compares the printed roster with the
   policy, recounts its cover minute by minute, and compares every need, share and wait with
   test/reference.py, which works them out by integration. test/team_audit.py does the same with 20
   generated teams, and checks the printed people and hours against their limits and the roster.
+  It plans each again with some shifts promised, and looks for those in what's printed.
 - How fast it is. slow/speed.py times a year and twelve generated months, and is run by hand.
