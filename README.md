@@ -169,38 +169,37 @@ by 0.29%.
   exactly one half hour, with its own time, calls and averages, or the policy's where it has none
   or 0. They're in order, with no repeat.
 - With `open`, every open half hour from the forecast's first date to its last has a row, and no
-  closed one has calls. The check refuses nothing else but a repeat, and a half hour that it names
-  as missing or closed is the earliest such mistake. Without `open`, there's no gap between two rows
-  of the same date.
+  closed one has calls. This check passes any such forecast that has no repeated row. If it names a
+  half hour as missing or closed, that's the earliest such mistake.
+- Without `open`, there's no gap between two rows of the same date.
 - For each half hour's own traffic, the model said that the stated need meets your target, and that
   one agent fewer doesn't, unless the need is 0.
 - A half hour's cover is exactly the agents who are on shift, and not on a break, for every minute
   of it. So at no minute are fewer on the phones than were counted.
-- With a team, for each shift with its times and breaks, the roster has exactly as many agents as
-  there are people's shifts like it.
+- With a team, each agent on the roster is exactly one person's shift, with the same times and
+  breaks, and each person's shift is on the roster.
 - Every promise that's accepted is on a date from the day before the forecast to its last.
 - Each half hour's prediction is what the model gave for its traffic, that cover and your target's
   wait.
 - The table of short half hours has a row for each whose cover is less than its need, and no other.
   A run that prints its output exits with 1 if there are any, and with 0 if not.
 
-These proofs don't reach reading the files and the values in them, the model's arithmetic, or
-printing. Nor do they say that the roster is a good one: an empty roster, with every shortage
-listed, would pass them. All of that is only tested.
+**Checked on every run.** If one of these checks failed, the command would panic and print no
+roster. It's only tested that they always pass.
+- The roster has only permitted shifts, on their days and at their starts, with their lengths and
+  breaks, and within `max_per_day`. No break overlaps another or falls outside its shift.
+- With a team, nobody's shifts break one of their limits. So nobody is at work on a date that
+  they're away, on two shifts at once, or during their rest.
+- Everyone has each of their promised shifts, on its date and from its start, and starts no other
+  shift on that date.
+- Each row's values are read from that row's own cells.
 
-**Checked on every run:** the roster has only permitted shifts, on their days and at their starts,
-with their lengths and breaks, and within their limits. If it didn't, the command would panic and
-print no roster. The check is proved to accept exactly those rosters, and that in them no break
-overlaps another or falls outside its shift. That the search always passes it is only tested. It's
-also checked that each row's values are read from that row's own cells.
+The first three checks are proved to pass every plan that keeps those rules, and no other.
 
-With a team, it's checked in the same way that nobody's shifts break one of their limits. That check
-is proved to accept exactly the shifts that keep to them all, and that then nobody is at work for
-any minute of a date away, of another of their shifts, or of the rest after one.
-
-It's also checked that everyone has each of their promised shifts, on its date and from its start.
-That check is proved to accept exactly the plans that do, and that then nobody starts any other
-shift on a promised date.
+**What the proofs and checks leave out.** They don't reach reading the files and the values in them
+(such as leave and promises), the model's arithmetic, or printing the tables and totals. They know
+nothing of shifts worked outside the run. Nor do they say that the roster is a good one: a roster of
+just the promised shifts, or an empty one if there are none, would pass with its shortages listed.
 
 **Only tested:**
 - The model's numbers, which rest on the C library. They agree with a simulation of the calls, and
