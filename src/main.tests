@@ -773,3 +773,84 @@ test "a shift that's promised far from any row still counts toward its person's 
     expect outcome.exit_code == 1 and outcome.stdout == stdout
   })
 }
+
+test "shifts worked earlier in the week count toward the week's hours" with scenarios {
+  rows = "2027-01-13,09:00,1\n2027-01-13,09:30,1\n2027-01-14,09:00,1\n2027-01-14,09:30,0"
+  day = `{"name": "Day", "length": "8:00", "starts": ["9:00"]}`
+  ann = `{"name": "Ann", "max_hours": 24, `
+    + promised([(11, "Day", "9:00"), (12, "Day", "9:00")])
+    + "}"
+  stdout = """
+    Target: 80% of calls answered within 20 seconds
+
+    Roster
+    Date        Start  End    Shift  Agents  Breaks
+    2027-01-11  09:00  17:00  Day         1
+    2027-01-12  09:00  17:00  Day         1
+    2027-01-13  09:00  17:00  Day         1
+
+    People
+    Name  Date        Start  End    Shift  Breaks
+    Ann   2027-01-11  09:00  17:00  Day
+    Ann   2027-01-12  09:00  17:00  Day
+    Ann   2027-01-13  09:00  17:00  Day
+
+    Hours
+    Name  Week        Shifts  Hours  Limit
+    Ann   2027-01-11       3     24     24
+
+    Predicted waits
+    Date        Time   Calls  Needed  Cover  In time %  Give up %  Wait s
+    2027-01-13  09:00    1.0       1      1      88.69       8.89     2.4
+    2027-01-13  09:30    1.0       1      1      88.69       8.89     2.4
+    2027-01-14  09:00    1.0       1      0       0.00     100.00
+    2027-01-14  09:30    0.0       0      0
+
+    Short half hours
+    Date        Time   Needed  Cover  Short
+    2027-01-14  09:00       1      0      1
+
+    Shifts: 3. Agent hours: 24 rostered, 1.5 needed, 0.5 short.
+
+    """
+  with_tool(() => {
+    expect run_team(rows, day, ann) == CommandResult { exit_code: 1, stdout }
+  })
+}
+
+// Returns a person's `promised`, in JSON, with the shift Hour from 8:00 on each of these dates.
+fn promised_hours(dates: [Str]) -> Text {
+  objects = dates.map(date => `{"date": "` + date + `", "shift": "Hour", "start": "8:00"}`)
+  `"promised": [` + objects.join(", ") + "]"
+}
+
+test "days in a row before the forecast carry into it" with scenarios {
+  people = `{"name": "A", "max_hours": 40, `
+    + promised_hours(["2027-01-08", "2027-01-09", "2027-01-10"])
+    + `}, {"name": "B", "max_hours": 1}`
+  stdout = """
+    Name,Date,Start,End,Shift,Breaks
+    A,2027-01-08,08:00,09:00,Hour,
+    A,2027-01-09,08:00,09:00,Hour,
+    A,2027-01-10,08:00,09:00,Hour,
+    B,2027-01-11,08:00,09:00,Hour,
+
+    """
+  with_tool(() => {
+    expect run_team(mornings([11], 1), hour, people, "--csv people", in_a_row: 3)
+      == CommandResult { stdout }
+  })
+}
+
+test "a promise may be 28 days before the forecast, and no more" with scenarios {
+  person = `{"name": "A", "max_hours": 40, `
+  stdout = "Name,Week,Shifts,Hours,Limit\nA,2026-12-14,1,1,40\nA,2027-01-11,1,1,40\n"
+  why = "its date must be from 28 days before 2027-01-11 to 2027-01-11"
+  rows = mornings([11], 1)
+  with_tool(() => {
+    expect run_team(rows, hour, person + promised_hours(["2026-12-14"]) + "}", "--csv hours")
+      == CommandResult { stdout }
+    expect run_team(rows, hour, person + promised_hours(["2026-12-14", "2026-12-13"]) + "}")
+      == refusal(`team: "people[0].promised[1]": ` + why)
+  })
+}
