@@ -94,7 +94,7 @@ test "the first promise in the file that takes its person past a limit is pointe
 
 test "promises are accepted exactly when a plan's checks would permit them" (seed: u32) {
   var line = any_line(seed), rng = random.new(~seed)
-  rows = line.needs.keys().map(start => HalfHour { start, traffic })
+  rows = line.rows()
   for _ in 0..40 {
     more = line.with_any_promise(edit rng)
     if more.permits_promises() {

@@ -1,8 +1,10 @@
 // Small generated lines and teams, for the tests of the search.
 import random
 import ./clock { Hours, Window }
+import ./forecast { HalfHour }
 import ./patterns { Pattern }
 import ./policy { Break, Shift, Weekday }
+import ./queue { Traffic }
 import ./roster { Span }
 import ./samples { monday }
 import ./schedule { Schedule, Work }
@@ -76,6 +78,12 @@ pub fn any_line(seed: u32) -> Line {
   }
 }
 
+// Returns a forecast with the line's half hours, for a check that only looks at their dates.
+pub fn Line.rows(self) -> List<HalfHour> {
+  traffic = Traffic { calls: 1.0, handle_seconds: 240.0, patience_seconds: 90.0 }
+  @needs.keys().map(start => HalfHour { start, traffic })
+}
+
 // Lists every start of every shift, with every placing of its breaks.
 pub fn Line.patterns(self) -> List<Pattern> {
   var patterns = List<Pattern>()
@@ -113,9 +121,12 @@ pub fn Line.with_any_promise(self, edit rng: random.Rng) -> Line {
   starts = @needs.keys()
   first = clock.midnight_before(starts[0]) - clock.day
   dates = (starts[starts.size - 1] - first) / clock.day + 1
+
+  // Of those before the forecast, the nearest are the likeliest to matter.
+  day = if rng.chance(0.25) { -one_of(edit rng, [1, 1, 2, 2, 3, 4, 27]) } else { rng.below(dates) }
   shift = @shifts[rng.below(@shifts.size)]
   promise = Promise {
-    date: clock.date_of(first + rng.below(dates) * clock.day),
+    date: clock.date_of(first + day * clock.day),
     shift: shift.name,
     start: hours(shift.starts[rng.below(2)].first.minutes / 30 + one_of(edit rng, [0, 0, 0, 1, 2])),
   }

@@ -1,5 +1,6 @@
 import random
 import time { Date }
+import ./promises
 import ./roster
 import ./samples { monday, policy_with, team_with }
 import ./schedule { Work }
@@ -17,6 +18,11 @@ fn with_work(schedules: [Schedule], person: Int, work: Work) -> List<Schedule> {
   more[person].works.push(work)
   more[person].works.sort_by(each => each.hours.start)
   more
+}
+
+fn promise_of(work: Work) -> Promise {
+  start = Hours { minutes: work.hours.start.floor_mod(clock.day) }
+  Promise { date: clock.date_of(work.hours.start), shift: work.shift, start }
 }
 
 // Lists every way to work a shift on each date that could matter, whether it's permitted or not.
@@ -81,6 +87,33 @@ test "it keeps every promise, and the other shifts are settled around them" (see
   set_time_limit(120s)
   line = any_promised_line(seed)
   line.expect_settled(propose(line.needs, line.shifts, line.team, steps: each(0, 3)))
+}
+
+test "a line can be planned again from any date, and what was worked before it still counts" (
+  seed: u32,
+) {
+  line = any_line(seed)
+  starts = line.needs.keys()
+  var rng = random.new(~seed)
+  today = clock.midnight_before(starts[rng.below(starts.size)])
+  worked = propose(line.needs, line.shifts, line.team, steps: 0)
+    .map(each => each.works.filter(work => work.hours.start < today))
+
+  var again = copy line
+  again.needs.retain((start, _) => start >= today)
+  for i, works in worked {
+    again.team.people[i].promised = works.map(work => promise_of(work))
+  }
+
+  promises.check(again.team, again.shifts, again.rows())
+
+  // Each person's limits hold for all that they work, and nothing is added to the past.
+  schedules = propose(again.needs, again.shifts, again.team, steps: 3)
+  expect again.permits(schedules)
+  for i, each in schedules {
+    expect each.works.count(work => work.hours.start < today - clock.day)
+      == worked[i].count(work => work.hours.start < today - clock.day)
+  }
 }
 
 test "the first and last days of the calendar can be planned in one run" {
@@ -202,14 +235,8 @@ test "on 200 tiny lines with promises, no roster that keeps them is better by th
   works = line.conceivable_works()
   for _ in 0..6 {
     work = works[rng.below(works.size)]
-    start = Hours { minutes: work.hours.start.floor_mod(clock.day) }
     var more = copy line
-    more.team.people[rng.below(2)].promised.push(Promise {
-      date: clock.date_of(work.hours.start),
-      shift: work.shift,
-      start,
-    })
-
+    more.team.people[rng.below(2)].promised.push(promise_of(work))
     if more.permits_promises() { line = more }
   }
 

@@ -2,7 +2,8 @@
 # Runs the built program with generated teams, and checks what's printed by other means: all that
 # audit.py does, each person's limits, that the people add up to the roster, their hours, and that no
 # shift could be added, dropped or better shared. Then it promises some of those shifts, and checks
-# all that again, and that each promise is kept.
+# all that again, and that each promise is kept. Last, it plans the weeks that follow, with all those
+# shifts promised before them.
 import collections, datetime, json, math, random
 from fractions import Fraction
 import audit
@@ -169,3 +170,12 @@ for seed in range(20):
                               for row in rows if row["Name"] == person["name"] and rng.random() < share]
         rng.shuffle(person["promised"])
     audit_team(forecast[::-1], policy, team)
+
+    # The first plan is moved back by whole weeks, so that it's what was worked before this forecast.
+    days_back = 7 * math.ceil(len(forecast) / (7 * 48))
+    for person in team["people"]:
+        person["promised"] = [
+            {"date": date_text(work_of(row).start // 1440 - days_back), "shift": row["Shift"], "start": row["Start"]}
+            for row in rows if row["Name"] == person["name"]]
+        person["away"] = [date for date in person.get("away", []) if date > date_text(0)]
+    audit_team(forecast, policy, team)
