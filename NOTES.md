@@ -1,9 +1,7 @@
 # Notes
 
 ## Open questions about the spec
-- What should happen to a promise that breaks the policy or one of its person's limits, such as a
-  shift on a date of leave that was given later? A plan that kept it would break rule 4 or 9, and
-  one that left it out would break rule 12. So it's refused as a mistake, and there's no plan.
+None.
 
 ## Rules that must always hold
 1. The agents that I'm told I need meet my target, and one fewer wouldn't.
@@ -11,16 +9,18 @@
 3. Every half hour that the roster leaves short is listed, and no other is.
 4. The roster has only shifts that I permit, each with all its breaks, and no more than I allow.
 5. The predicted waits are the model's, for the agents who are really on the phones.
-6. A mistake in my files is refused and pointed out, and never turned into a plan.
+6. A mistake in my files or arguments is refused and pointed out, and never turned into a plan.
 7. If I give my opening hours, no plan is made while an open half hour on the forecast's dates, or
    between them, has no row.
 8. No row with calls is ever skipped.
-9. Nobody is ever given a shift that breaks one of their limits.
+9. Nobody is ever given a shift that breaks one of their limits, counting all their promised shifts,
+   even those before the forecast.
 10. With a team, each agent on the roster is exactly one named person's shift, with the same times
     and breaks.
 11. Without `--team`, nothing about teams changes a plan.
 12. Every plan that's printed has each promised shift, on its date, at its start and with its person.
 13. If nothing is promised, nothing about promises changes a plan.
+14. A promise that breaks the policy or a person's limits is refused, even one before the forecast.
 
 ## Other rules
 - The target is a share of *all* calls, answered within some seconds, in every half hour. A caller
@@ -43,7 +43,7 @@
 - A shortage is spread in proportion to the need. So a team that covers under half of the need can
   leave a half hour that needs just one agent with nobody.
 - The same files always give the same roster.
-- Separate runs know nothing of each other, nor of any shift that's worked outside them.
+- Separate runs know nothing of each other, nor of any shift outside them that isn't promised.
 - Times are the line's own clock, and every day has 48 half hours.
 - A half hour has 0 to 100,000 calls, and the average times are 1 to 86,400 seconds. Past those, the
   model's rounding could change an answer. The target's wait is 0 to 86,400 seconds.
@@ -66,8 +66,8 @@
   include tabs and line breaks, and U+007F to U+009F. Marks of text direction are accepted.
 - A shift is at most 24 hours. Each break has to end before the next one's earliest start, and by
   the end of the shift, even if it begins as late as it may.
-- A shift belongs to the date that it starts on. That may be the day before the forecast begins, if
-  it covers the first morning or is promised.
+- A shift belongs to the date that it starts on. One that isn't promised starts no earlier than the
+  day before the forecast, and then only if it covers the first morning.
 - Nobody starts two shifts on one date. A shift counts whole, breaks included, in its date's week,
   which is Monday to Sunday. Rest and days in a row carry across weeks.
 - No part of a shift, even a break, may fall on a date that its person is away. Ending at midnight
@@ -77,6 +77,6 @@
 - People's names, like shifts' names, are compared exactly, so "Ann" and "ann" are two people. They
   can't have the same control characters. Of two with one name, the later is pointed out.
 - A promised shift counts toward its person's limits and its shift's `max_per_day`, even on a date
-  that has no rows.
+  that has no rows. The table of hours has its week, even if that's before the forecast.
 - Where promises are only wrong together, the one that's pointed out is the first in the file that
   can't be kept with those before it. A promise that's listed twice is two shifts on one date.

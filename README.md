@@ -106,7 +106,7 @@ you've told people, list them in each person's `promised`, in any order. It may 
 
 | Name | Meaning |
 |-|-|
-| `date` | The date that the shift starts on: from the day before the forecast's first date to its last date, whether or not that date has rows |
+| `date` | The date that the shift starts on: from 28 days before the forecast's first date to its last date, whether or not that date has rows |
 | `shift` | The name of one of the policy's shifts |
 | `start` | A time of day, on the hour or the half hour |
 
@@ -122,15 +122,34 @@ leave, take out their promised shifts that fall on it:
 
     staffing: team.json: "people[1].promised[0]": some of it falls on a date that the person is away
 
+### Planning in midweek, and where two runs meet
+A promise may be up to 28 days before the forecast, so you can list the shifts that have already
+been worked. They count toward weekly hours, rest, days in a row and `max_per_day`, and they're in
+the tables and totals. They too are refused if they break the policy or a limit.
+
+- **To plan again in midweek,** begin the forecast on the first date that can still change, and end
+  it on Sunday or later. Promise everything that's been worked since Monday. Someone with
+  `max_hours` 24 who worked 8 hours on both Monday and Tuesday then has 8 left.
+- **Where two runs meet,** plan the earlier first, and promise its last shifts in the later one.
+  `--csv people` lists them. Its last night shifts then cover the new forecast's first morning. They
+  stay in both runs' tables, so count them once if you add the two together.
+- **In both cases, go back far enough:** to the Monday on or before the day before the forecast, and
+  at least two more dates than `max_days_in_a_row`.
+
+A shift that isn't promised starts no earlier than the day before the forecast. So someone who's
+free on that day can still be given a night shift on it, to cover the first morning. If it's too
+late for that, list the date in their `away`. That can't be done for someone whose promised night
+shift ends on it, so look at what they're given.
+
 ## Limits
-- **A run knows nothing of shifts worked outside it.** Everyone begins it rested, with no days in a
-  row behind them, and with all their hours for each week, even one that the forecast only partly
-  covers. So plan whole weeks, as many as you can in one run, and check where two runs meet. A night
-  shift can start on the day before the forecast, and if that's a Sunday, it counts in the week
-  before. To keep someone off a date at either end, list it in their `away`.
-- **Separate runs know nothing of each other.** Two weeks' rosters can both staff the night between
-  them: one ends with Sunday's night shift, and the next begins with it. Added together, they count
-  it twice, and can pass `max_per_day`. To avoid that, plan both weeks in one run.
+- **A run knows only the shifts that it plans, and those that are promised.** Apart from those,
+  everyone begins it rested, with no days in a row behind them, and with all their hours for each
+  week, even one that the forecast only partly covers. A promise can't be after the forecast's last
+  date. To keep someone off a date at either end, list it in their `away`.
+- **Without a team, separate runs know nothing of each other.** Two weeks' rosters can both staff
+  the night between them: one ends with Sunday's night shift, and the next begins with it. Added
+  together, they count it twice, and can pass `max_per_day`. To avoid that, plan both weeks in one
+  run.
 - **Every day has 48 half hours,** even when the clocks change. A repeated hour can't be listed
   twice, a skipped one still needs its rows if it's open, and a shift that spans the change is
   really an hour longer or shorter than it's shown.
@@ -178,7 +197,7 @@ by 0.29%.
   of it. So at no minute are fewer on the phones than were counted.
 - With a team, each agent on the roster is exactly one person's shift, with the same times and
   breaks, and each person's shift is on the roster.
-- Every promise that's accepted is on a date from the day before the forecast to its last.
+- Every promise that's accepted is on a date from 28 days before the forecast to its last.
 - Each half hour's prediction is what the model gave for its traffic, that cover and your target's
   wait.
 - The table of short half hours has a row for each whose cover is less than its need, and no other.
@@ -198,7 +217,7 @@ The first three checks are proved to pass every plan that keeps those rules, and
 
 **What the proofs and checks leave out.** They don't reach reading the files and the values in them
 (such as leave and promises), the model's arithmetic, or printing the tables and totals. They know
-nothing of shifts worked outside the run. Nor do they say that the roster is a good one: a roster of
+nothing of shifts outside the run that aren't promised. Nor do they say that the roster is a good one: a roster of
 just the promised shifts, or an empty one if there are none, would pass with its shortages listed.
 
 **Only tested:**
@@ -215,6 +234,7 @@ just the promised shifts, or an empty one if there are none, would pass with its
   generated teams, and on 200 tiny lines no possible roster is better. test/team_search.py tries 24
   of the weeks above (or 240, if it's given that number), times four weeks for 300 people, and
   checks that an ample team works at most 2% more hours than the roster with no team.
+- That a shift that isn't promised starts no earlier than the day before the forecast.
 - That promises are refused just when they break the policy or a limit, and which one is pointed
   out. The tests of a team's roster on generated teams and tiny lines are also run with promises,
   and test/promised_search.py tries the same weeks with promises, and times two weeks for 100.
@@ -223,5 +243,6 @@ just the promised shifts, or an empty one if there are none, would pass with its
   policy, recounts its cover minute by minute, and compares every need, share and wait with
   test/reference.py, which works them out by integration. test/team_audit.py does the same with 20
   generated teams, and checks the printed people and hours against their limits and the roster.
-  It plans each again with some shifts promised, and looks for those in what's printed.
+  It plans each again with some shifts promised, and looks for those in what's printed. Then it plans
+  the weeks that follow, with all of the first plan promised.
 - How fast it is. slow/speed.py times a year and twelve generated months, and is run by hand.

@@ -559,7 +559,7 @@ test "a mistake in a promise names its file and its entry" with scenarios {
   (people, message) = each(
     (
       too_late,
-      `"people[1].promised[1]": its date must be from the day before 2027-01-11 to 2027-01-11`,
+      `"people[1].promised[1]": its date must be from 28 days before 2027-01-11 to 2027-01-11`,
     ),
     (unknown, `"people[0].promised[0]": the policy has no shift named "Late"`),
     (on_leave, `"people[0].promised[0]": some of it falls on a date that the person is away`),

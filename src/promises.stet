@@ -1,5 +1,5 @@
-// Refuses a promised shift that no plan could keep: one that's off the forecast's dates, or that
-// breaks the policy or its person's limits.
+// Refuses a promised shift that no plan could keep: one that's long before the forecast or after
+// it, or that breaks the policy or its person's limits.
 import json
 import time { Date }
 import ./clock { Hours }
@@ -8,6 +8,9 @@ import ./policy { Shift }
 import ./roster { Span }
 import ./schedule { Limit, Schedule, Work }
 import ./team { Person, Promise, Team }
+
+// A promise may be this many days before the forecast, so that what's been worked already counts.
+const max_days_before = 28
 
 // `person` and `entry` are positions in the team's file.
 pub data Mistake { person: Size, entry: Size, reason: Reason }
@@ -23,7 +26,8 @@ pub type Reason =
 pub Mistake is Shown {
   fn text(self) -> Text {
     why: Text = match @reason {
-      :off_the_forecast(first, last) => "its date must be from the day before {first} to {last}"
+      :off_the_forecast(first, last) =>
+        "its date must be from {max_days_before} days before {first} to {last}"
       :unknown_shift(name) => "the policy has no shift named {json.quote(name)}"
       :not_on_that_day => "the policy doesn't let that shift start on that day of the week"
       :not_at_that_time(start) => "the policy doesn't let that shift start at {start}"
@@ -44,9 +48,9 @@ data Setting {
   taken: Map<(Text, Date), Int>,
 }
 
-// It starts on a date from the day before `first` to `last`, which are counted from 1970-01-01.
+// It starts on a date from 28 days before `first` to `last`, which are counted from 1970-01-01.
 spec fn is_in_range(promise: Promise, first: Int, last: Int) -> Bool {
-  first - 1 <= promise.date.day_number() <= last and promise.start.minutes < 1440
+  first - 28 <= promise.date.day_number() <= last and promise.start.minutes < 1440
 }
 
 // Fails with the first promise in the file that can't be kept with those before it.
@@ -94,7 +98,9 @@ fn Setting.objection(self, person: Person, promised: [Promise]) -> Reason? {
 
   var works = List<Work>()
   for promise in promised {
-    if not (@first.day_number() - 1 <= promise.date.day_number() <= @last.day_number()) {
+    if not (@first.day_number() - max_days_before
+        <= promise.date.day_number()
+        <= @last.day_number()) {
       return :off_the_forecast(@first, @last)
     }
 

@@ -34,13 +34,14 @@ fn complaint(people: [Text]) -> Text {
   "accepted"
 }
 
-test "a promise may be from the day before the forecast to its last date, with or without rows" {
-  day = each(8..=22)
-  expect complaint([person(any_hours, ["{day.zero_pad(2)} Day 8:00"])])
-    == if 10 <= day <= 20 {
+test "a promise may be from 28 days before the forecast to its last date, with or without rows" {
+  day = each(-31..=11)
+  date = clock.date_of(monday("0:00") + day * clock.day)
+  expect complaint([person(any_hours, ["11 Day 8:00"]).replace("2027-01-11", "{date}")])
+    == if -28 <= day <= 9 {
       "accepted"
     } else {
-      `"people[0].promised[0]": its date must be from the day before 2027-01-11 to 2027-01-20`
+      `"people[0].promised[0]": its date must be from 28 days before 2027-01-11 to 2027-01-20`
     }
 }
 
@@ -65,6 +66,8 @@ test "everyone's promises count toward a shift's limit for a date" {
   ) == "accepted"
   expect complaint(two + [person(any_hours, ["12 Day 8:00", "11 Day 8:30"])])
     == `"people[2].promised[1]": that shift would be promised more than its max_per_day on that date`
+  expect complaint(List.filled(3, person(any_hours, ["04 Day 8:00"])))
+    == `"people[2].promised[0]": that shift would be promised more than its max_per_day on that date`
 }
 
 test "the first promise in the file that takes its person past a limit is pointed out" {
@@ -80,6 +83,12 @@ test "the first promise in the file that takes its person past a limit is pointe
     (`"max_hours": 7.5`, ["10 Day 8:00"], :max_hours),
     (`"max_hours": 16`, ["17 Day 8:00", "18 Day 8:00", "11 Day 8:00", "14 Day 8:00"], :max_hours),
     (any_hours, ["19 Day 8:00", "16 Day 8:00", "17 Day 8:00", "18 Day 8:00"], :max_days_in_a_row),
+
+    // Before the forecast, the limits are just the same.
+    (any_hours + `, "away": ["2027-01-02"]`, ["02 Day 8:00"], :away),
+    (any_hours, ["05 Day 8:00", "04 Night 23:00"], :rest),
+    (`"max_hours": 16`, ["04 Day 8:00", "06 Day 8:00", "10 Day 8:00"], :max_hours),
+    (any_hours, ["08 Day 8:00", "09 Day 8:00", "10 Day 8:00", "11 Day 8:00"], :max_days_in_a_row),
   ]
 
   for (limits, promised, limit) in cases {
