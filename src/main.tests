@@ -854,3 +854,11 @@ test "a promise may be 28 days before the forecast, and no more" with scenarios 
       == refusal(`team: "people[0].promised[1]": ` + why)
   })
 }
+
+test "a name with a space at its end isn't a second person" with scenarios {
+  people = `{"name": "Ann", "max_hours": 40}, {"name": "Ann ", "max_hours": 40}`
+  with_tool(() => {
+    expect run_team(mornings([11], 4), early, people)
+      == refusal(`team: "people[1].name": can't begin or end with white space`)
+  })
+}
