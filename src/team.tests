@@ -118,3 +118,37 @@ test "a team has to have somebody in it, and no name that the format lacks" {
 
   expect complaint(": 5,", `: 5, "pay": 1,`).ends_with("isn't allowed here")
 }
+
+// Unicode's white space that isn't a control character, and its three spaces of no width.
+fn spaces() -> List<Int> {
+  [0x20, 0xa0, 0x1680, 0x2028, 0x2029, 0x202f, 0x205f, 0x3000]
+    + List.filled_by(11, i => 0x2000 + i)
+    + [0x200b, 0x2060, 0xfeff]
+}
+
+// Returns the errors for a person and for a shift with this name, which is in JSON.
+fn name_complaints(name: Str) -> (Text, Text) {
+  shifts = `[{"name": "` + name + `", "length": "1:00", "starts": ["8:00"]}]`
+  rules = `{"target": {"percent": 80, "within_seconds": 20}, "handle_seconds": 240,`
+    + ` "patience_seconds": 90, "shifts": `
+    + "{shifts}}"
+  _ = policy.parse(rules) catch e { return (complaint("Bo", name), "{e}") }
+  (complaint("Bo", name), "accepted")
+}
+
+test "a person's or a shift's name may have any space inside it, and none at either end" {
+  why = "can't begin or end with white space"
+  for code in List.filled_by(0x3100, code => Int(code)) + [0xfeff, 0xfffd] {
+    if code < 0x20 or 0x7f <= code <= 0x9f { continue }
+    char = "\\u{code.hex(4)}"
+    expect name_complaints("B{char}o") == ("accepted", "accepted")
+    for name in ["{char}Bo", "Bo{char}"] {
+      expect name_complaints(name)
+        == if spaces().has(code) {
+          (`"people[1].name": ` + why, `"shifts[0].name": ` + why)
+        } else {
+          ("accepted", "accepted")
+        }
+    }
+  }
+}
