@@ -64,6 +64,8 @@ None.
 - A column or a JSON name that isn't known is refused, as are two shifts with the same name.
 - The control characters that a shift's name can't have are Unicode's: U+0000 to U+001F, which
   include tabs and line breaks, and U+007F to U+009F. Marks of text direction are accepted.
+- The white space that can't begin or end a name is Unicode's, which includes the no-break spaces,
+  and also the spaces of no width: U+200B, U+2060 and U+FEFF.
 - A shift is at most 24 hours. Each break has to end before the next one's earliest start, and by
   the end of the shift, even if it begins as late as it may.
 - A shift belongs to the date that it starts on. One that isn't promised starts no earlier than the

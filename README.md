@@ -52,7 +52,7 @@ JSON, as in examples/policy.json.
 | `patience_seconds` | How long a caller will wait before giving up, on average |
 | `open` | The opening hours, which may be left out: `[{"days": ["mon", "tue"], "from": "8:00", "until": "20:00"}]` |
 | `shifts` | The permitted shifts, each with the names below |
-| `name`, `length` | The name can't have a control character. The length includes breaks, as in `"8:30"` |
+| `name`, `length` | The name can't have a control character, or begin or end with white space. The length includes breaks, as in `"8:30"` |
 | `starts` | Times of day, or ranges of them: `["8:00-9:30", "13:00"]` |
 | `days` | The days that it may start on: `["mon", "tue"]`. Leave it out for every day |
 | `max_per_day` | The most agents who may start it on one day. Leave it out for no limit |
@@ -74,7 +74,7 @@ works, so the cover, the waits and the exit code are your real team's. The polic
 | `rest` | The least time from the end of anyone's shift to the start of their next: `"0:00"` to `"24:00"`, in half hours |
 | `max_days_in_a_row` | The most consecutive dates on which anyone starts a shift, at least 1 |
 | `people` | At least one person, each with the names below |
-| `name` | It can't be blank, be repeated or have a control character |
+| `name` | It can't be blank, be repeated, have a control character, or begin or end with white space |
 | `max_hours` | The most hours in a week, Monday to Sunday: 0.5 to 168, in halves |
 | `shifts` | The policy's shifts that they may work: `["Full day"]`. Leave it out for all |
 | `days` | The days on which they may start one: `["mon", "tue"]`. Leave it out for every day |

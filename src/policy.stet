@@ -41,9 +41,11 @@ pub type Weekday = mon | tue | wed | thu | fri | sat | sun
 
 pub const every_day: List<Weekday> = [:mon, :tue, :wed, :thu, :fri, :sat, :sun]
 
-// The CSV tables print a name as it is.
+// The tables print a name, where a space at either end couldn't be seen.
 pub type Name = Text
-  where not it.is_blank(), "can't be blank", not it.has_controls(), "can't have a control character"
+  where not it.is_blank(), "can't be blank",
+    not it.has_controls(), "can't have a control character",
+    not has_space_at_an_end(it), "can't begin or end with white space"
 
 type Length = Hours where it.minutes > 0, "can't be 0:00"
 type BreakMinutes = Int where 1 <= it <= clock.day
@@ -53,6 +55,14 @@ type Starts = List<Window>
     "must have at least one time, and none after 23:30"
 
 Policy is Json
+
+fn has_space_at_an_end(name: Str) -> Bool {
+  chars = name.char_list()
+  chars.first_items(1).any(is_space) or chars.last_items(1).any(is_space)
+}
+
+// Unicode doesn't count its three spaces of no width as white space.
+fn is_space(char: Char) -> Bool { char.is_space() or Int(char) is 0x200b | 0x2060 | 0xfeff }
 
 fn has_distinct_names(shifts: [Shift]) -> Bool {
   Set.of(shifts.map(shift => shift.name)).size == shifts.size
