@@ -862,3 +862,23 @@ test "a name with a space at its end isn't a second person" with scenarios {
       == refusal(`team: "people[1].name": can't begin or end with white space`)
   })
 }
+
+test "an option that's given twice is refused, however it's written" with scenarios {
+  (option, first, second) = each(
+    ("--team", "team", "other"),
+    ("--team", "missing", "team"),
+    ("--team", "team", "team"),
+    ("--csv", "roster", "waits"),
+    ("--csv", "roster", "roster"),
+  )
+
+  with_tool(() => {
+    people = `{"rest": "11:00", "max_days_in_a_row": 5, "people": [{"name": "A", "max_hours": 40}]}`
+    write_file("team", people)
+    write_file("other", people.replace("A", "B"))
+    outcome =
+      run_command("{option}{each(" ", "=")}{first} calls shifts {option}{each(" ", "=")}{second}")
+    expect outcome.exit_code == 2 and outcome.stdout == ""
+    expect outcome.stderr.contains("{option} was given twice")
+  })
+}
