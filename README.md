@@ -10,9 +10,9 @@ and every half hour that's left short. Give it your team, and it puts a name on 
     tmp/main examples/forecast.csv examples/policy.json --team examples/team.json
 
 `--csv roster` or `--csv waits` prints just that table, and lists any short half hours on standard
-error. With a team, so does `--csv people` or `--csv hours`. The exit code is 0 if the need is
-covered, 1 if a half hour is short (as some are in the examples), 2 for a mistake in the input, and
-3 if the output was lost.
+error. With a team, so does `--csv people` or `--csv hours`. Neither `--csv` nor `--team` may be
+given twice. The exit code is 0 if the need is covered, 1 if a half hour is short (as some are in
+the examples), 2 for a mistake in the files or arguments, and 3 if the output was lost.
 
     Roster
     Date        Start  End    Shift     Agents  Breaks
