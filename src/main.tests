@@ -882,3 +882,20 @@ test "an option that's given twice is refused, however it's written" with scenar
     expect outcome.stderr.contains("{option} was given twice")
   })
 }
+
+test "a time that's too long or too late is refused with its limit" with scenarios {
+  rows = mornings([11], 1)
+  person = `{"name": "A", "max_hours": 40, ` + promised([(11, "Hour", "32:30")]) + "}"
+  with_tool(() => {
+    expect run_team(rows, hour.replace("1:00", "24:30"), person)
+      == refusal(`shifts: "shifts[0].length": must be at most 24:00`)
+    expect run_team(rows, hour, person)
+      == refusal(`team: "people[0].promised[0].start": must be no later than 23:30`)
+
+    write_file(
+      "team",
+      `{"rest": "24:30", "max_days_in_a_row": 5, "people": [{"name": "A", "max_hours": 40}]}`,
+    )
+    expect run_command("calls shifts --team team") == refusal(`team: "rest": must be at most 24:00`)
+  })
+}
