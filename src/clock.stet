@@ -5,8 +5,12 @@ import time { Date }
 pub const half_hour = 30
 pub const day = 24 * 60
 
-// A time of day or a length of time, such as 8:30, which is a whole number of half hours.
-pub data Hours { minutes: Int } where 0 <= minutes <= day and minutes % half_hour == 0
+// A time of day or a length of time, such as 8:30, which is a whole number of half hours. A field
+// in a file has one of the two types below, so that a time that's too large is told its limit.
+pub data Hours { minutes: Int } where 0 <= minutes and minutes % half_hour == 0
+
+pub type UpToADay = Hours where it.minutes <= day, "must be at most 24:00"
+pub type Start = Hours where it.minutes < day, "must be no later than 23:30"
 
 pub Hours is Shown {
   fn text(self) -> Text { hours_and_minutes(@minutes) }
@@ -17,10 +21,13 @@ pub Hours is FromText {
 
   fn read(text: Str) -> Hours? {
     (hour_digits, some(minute_digits)) = text.cut(':') else return none
-    if hour_digits.size > 2 or (minute_digits != "00" and minute_digits != "30") { return none }
-    hours = try u8.of(try hour_digits.parse_digits(10))
-    minutes = Int(hours) * 60 + if minute_digits == "30" { 30 } else { 0 }
-    if minutes > day { none } else { Hours { minutes } }
+    if minute_digits != "00" and minute_digits != "30" { return none }
+    if hour_digits.is_empty() or not hour_digits.bytes.all(byte => byte.is_digit()) { return none }
+    if hour_digits.size > 2 and hour_digits.starts_with("0") { return none }
+
+    // Three digits are already past every limit, so any more are dropped, and can't overflow.
+    hours = try hour_digits.first_bytes(3).to_int()
+    Hours { minutes: hours * 60 + if minute_digits == "30" { 30 } else { 0 } }
   }
 }
 

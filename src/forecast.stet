@@ -22,7 +22,7 @@ Row is csv.Csv
 // An export gives 0 as the average of no calls.
 type Average = F64 where it == 0.0 or Seconds.of(it) is not none, "must be from 1 to 86400"
 
-type TimeOfDay = Time where it.hours.minutes < clock.day, "must be before 24:00"
+type TimeOfDay = Time where it.hours.minutes < clock.day, "must be no later than 23:30"
 
 // Unlike the policy's times, the forecast's may have zero seconds, as in 08:30:00.
 data Time { hours: Hours }

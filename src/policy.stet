@@ -2,7 +2,7 @@
 // the line is open.
 import json { Json }
 import time { Date }
-import ./clock { Hours, Window }
+import ./clock { Start, UpToADay, Window }
 import ./need { Target }
 import ./queue { Seconds }
 
@@ -28,12 +28,12 @@ pub data Shift {
     "each break must end before the next can start, and before the shift ends"
 
 // `after` is how long after the start of the shift the break may begin.
-pub data Break { minutes: BreakMinutes, after: Window }
+pub data Break { minutes: BreakMinutes, after: BreakWindow }
 
 pub type OpeningHours = List<Opening> where not it.is_empty(), "can't be empty"
 
 // On each of these days, the line is open from one time up to, but not including, the other.
-pub data Opening { days: List<Weekday> = every_day, from: Hours, until: Hours }
+pub data Opening { days: List<Weekday> = every_day, from: Start, until: UpToADay }
   where from.minutes < until.minutes,
     "from must be before until (hours that pass midnight take two entries)"
 
@@ -47,12 +47,11 @@ pub type Name = Text
     not it.has_controls(), "can't have a control character",
     not has_space_at_an_end(it), "can't begin or end with white space"
 
-type Length = Hours where it.minutes > 0, "can't be 0:00"
+type Length = UpToADay where it.minutes > 0, "can't be 0:00"
 type BreakMinutes = Int where 1 <= it <= clock.day
-
-type Starts = List<Window>
-  where not it.is_empty() and it.all(w => w.last.minutes < clock.day),
-    "must have at least one time, and none after 23:30"
+type BreakWindow = Window where it.last.minutes <= clock.day, "must be at most 24:00"
+type StartWindow = Window where it.last.minutes < clock.day, "must be no later than 23:30"
+type Starts = List<StartWindow> where not it.is_empty(), "must have at least one time"
 
 Policy is Json
 
@@ -70,7 +69,7 @@ fn has_distinct_names(shifts: [Shift]) -> Bool {
 
 spec fn Break.latest_end(self) -> Int { @after.last.minutes + @minutes }
 
-fn breaks_fit(breaks: [Break], length: Hours) -> Bool {
+fn breaks_fit(breaks: [Break], length: Length) -> Bool {
   claim result == every j, pause in breaks {
     pause.latest_end() <= length.minutes
       and every i in 0..j { breaks[i].latest_end() <= pause.after.first.minutes }

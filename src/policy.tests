@@ -66,8 +66,8 @@ test "a shift that can't be worked is refused" {
   expect complaint("4:00", "0:00") == `"shifts[1].length": can't be 0:00`
   expect complaint("4:00", "4:15").starts_with(`"shifts[1].length": must be on the hour or`)
   expect complaint("8:00-9:00", "9:00-8:00").starts_with(`"shifts[0].starts[0]": must be a time`)
-  expect complaint(`"23:30"`, each("", `"24:00"`))
-    == `"shifts[1].starts": must have at least one time, and none after 23:30`
+  expect complaint(`"23:30"`, "") == `"shifts[1].starts": must have at least one time`
+  expect complaint("23:30", "24:00") == `"shifts[1].starts[0]": must be no later than 23:30`
 }
 
 test "breaks may touch each other and the end of the shift, but not pass them" {
@@ -105,9 +105,9 @@ test "opening hours that are empty, backward or off the half hour are refused" {
     ("", `"open": can't be empty`),
     (`{"from": "8:00", "until": "8:00"}`, `"open[0]": from must be before until`),
     (`{"from": "22:00", "until": "6:00"}`, `"open[0]": from must be before until`),
-    (`{"from": "24:00", "until": "24:00"}`, `"open[0]": from must be before until`),
+    (`{"from": "24:00", "until": "24:00"}`, `"open[0].from": must be no later than 23:30`),
     (`{"from": "8:15", "until": "9:00"}`, `"open[0].from": must be on the hour or`),
-    (`{"from": "8:00", "until": "24:30"}`, `"open[0].until": must be on the hour or`),
+    (`{"from": "8:00", "until": "24:30"}`, `"open[0].until": must be at most 24:00`),
     (`{"from": "8:00"}`, `"open[0].until"`),
     (`{"days": ["monday"], "from": "8:00", "until": "9:00"}`, `"open[0].days[0]": must be mon`),
     (`{"day": ["mon"], "from": "8:00", "until": "9:00"}`, `"open[0]`),

@@ -50,7 +50,7 @@ data Setting {
 
 // It starts on a date from 28 days before `first` to `last`, which are counted from 1970-01-01.
 spec fn is_in_range(promise: Promise, first: Int, last: Int) -> Bool {
-  first - 28 <= promise.date.day_number() <= last and promise.start.minutes < 1440
+  first - 28 <= promise.date.day_number() <= last
 }
 
 // Fails with the first promise in the file that can't be kept with those before it.

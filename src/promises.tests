@@ -51,7 +51,7 @@ test "a promise that the policy doesn't permit is refused" {
     ("13 Night 23:00", "the policy doesn't let that shift start on that day of the week"),
     ("12 Day 7:30", "the policy doesn't let that shift start at 07:30"),
     ("12 Day 10:00", "the policy doesn't let that shift start at 10:00"),
-    ("12 Never 24:00", "the policy doesn't let that shift start at 24:00"),
+    ("12 Never 23:30", "the policy doesn't let that shift start at 23:30"),
     ("12 Never 0:00", "that shift would be promised more than its max_per_day on that date"),
   )
 

@@ -163,7 +163,7 @@ pub fn Schedule.has_promised_shifts(self) -> Bool {
 // were told.
 pub proof fn promised_date_has_no_other_shift(schedule: Schedule, team: Team, promise: Promise) {
   require keeps_limits(schedule, team), keeps_promises(schedule)
-  require schedule.person.promised.has(promise), promise.start.minutes < 1440
+  require schedule.person.promised.has(promise)
 
   claim every work in schedule.works {
     if day_of(work) == promise.date.day_number() { is_as_promised(work, promise) }

@@ -125,10 +125,11 @@ pub fn Line.with_any_promise(self, edit rng: random.Rng) -> Line {
   // Of those before the forecast, the nearest are the likeliest to matter.
   day = if rng.chance(0.25) { -one_of(edit rng, [1, 1, 2, 2, 3, 4, 27]) } else { rng.below(dates) }
   shift = @shifts[rng.below(@shifts.size)]
+  slot = shift.starts[rng.below(2)].first.minutes / 30 + one_of(edit rng, [0, 0, 0, 1, 2])
   promise = Promise {
     date: clock.date_of(first + day * clock.day),
     shift: shift.name,
-    start: hours(shift.starts[rng.below(2)].first.minutes / 30 + one_of(edit rng, [0, 0, 0, 1, 2])),
+    start: hours(slot % 48),
   }
 
   var line = copy self

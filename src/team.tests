@@ -50,7 +50,7 @@ test "the ends of the other ranges are accepted" {
 
 test "a mistake is refused, and its entry is pointed out" {
   (before, after, message) = each(
-    ("11:00", "24:30", `"rest": must be on the hour or the half hour`),
+    ("11:00", "24:30", `"rest": must be at most 24:00`),
     ("11:00", "11:15", `"rest": must be on the hour or the half hour`),
     (`"rest": "11:00",`, "", `"rest"`),
     (": 5,", ": 0,", `"max_days_in_a_row": must be at least 1`),
