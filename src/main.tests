@@ -1,5 +1,6 @@
 // These tests run the real main on a simulated machine.
 import server/scenarios { CommandResult, run_command, start_command, write_file }
+import ./clock
 
 const calls = """
   date,time,calls
@@ -964,5 +965,27 @@ test "every time in the files is refused for what's really wrong with it" with s
       expect refused.exit_code == 2 and refused.stdout == ""
       expect refused.stderr.contains(field.entry) and refused.stderr.contains("or the half hour")
     }
+  })
+}
+
+test "with no team, a small line isn't given long shifts where short ones would do" with scenarios {
+  rows = List.filled_by(16, slot => "2027-01-11,{clock.time_of(30 * (16 + slot))},4\n").join("")
+  kinds = `
+    {"name": "Full", "length": "8:30", "starts": ["8:00"],
+     "breaks": [{"minutes": 15, "after": "1:30-2:30"}, {"minutes": 30, "after": "4:00"},
+                {"minutes": 15, "after": "6:00-7:00"}]},
+    {"name": "Part", "length": "4:00", "starts": ["8:00-12:00"], "max_per_day": 3}
+    `
+  stdout = """
+    Date,Start,End,Shift,Agents,Breaks
+    2027-01-11,08:00,16:30,Full,1,10:30-10:45 12:00-12:30 14:00-14:15
+    2027-01-11,08:00,12:00,Part,1,
+    2027-01-11,10:30,14:30,Part,1,
+    2027-01-11,12:00,16:00,Part,1,
+
+    """
+  with_tool(() => {
+    expect run_on("date,time,calls\n{rows}", one_shift.replace(early, kinds), "--csv roster")
+      == CommandResult { stdout }
   })
 }
