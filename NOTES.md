@@ -1,7 +1,9 @@
 # Notes
 
 ## Open questions about the spec
-None.
+- Does the bound of 1 in 100 on small lines, below, cover opening hours that pass midnight? It's
+  taken to be for hours within one date. Each date's shifts are searched with the next one's fixed,
+  so a line that's open through the night misses it. README.md has the figure.
 
 ## Rules that must always hold
 1. The agents that I'm told I need meet my target, and one fewer wouldn't.
@@ -31,8 +33,10 @@ None.
 - If the permitted shifts can't cover the need, the roster aims for the fewest missing agent half
   hours, even if that leaves a quiet half hour with nobody.
 - The roster needn't be the best there is. On a line that never closes, with tight limits, a few
-  agent hours a week can be short that another roster would cover. On a small line with long shifts,
-  it can roster a tenth more hours than it has to, or worse.
+  agent hours a week can be short that another roster would cover.
+- Take days that are open for 8 to 12 hours and need at most 6 agents, with a long shift and a
+  4-hour one. Alone or in a week, at most 1 in 100 may be worse with no team than with an ample
+  one. Worse is more shortage, or the same shortage and more hours.
 - Without a team, the roster counts the agents on each shift, and doesn't name them. So it knows
   nothing of anyone's weekly hours or rest between shifts.
 - With a team, the roster holds only shifts that somebody works. Nobody could work one more that

@@ -162,11 +162,19 @@ the largest until the remainder is negligible.
 
 Shifts are fitted by a linear program for each day, which is rounded to whole agents and then
 improved by moving them. A day with agents to spare can help a busier one later in the week, through
-the night shifts between them. The search aims for the fewest missing agent half hours, then an even
-spread of any shortage, and then the fewest hours. It comes close, but may miss the best: when the
-limits are tight, it can leave some half hours short that another roster would cover. With a few
-kinds of shift and a few hundred agents, a week takes about a second, and a year that never closes
+the night shifts between them. A day with up to 50 agents is then searched by branch and bound, for
+a fixed amount of work. The search aims for the fewest missing agent half hours, then an even spread
+of any shortage, and then the fewest hours. It comes close, but may miss the best: when the limits
+are tight, it can leave some half hours short that another roster would cover. With a few kinds of
+shift and up to a few hundred agents, a week takes about a second, and a year that never closes
 about a minute.
+
+**How near it comes on small lines.** 1,500 generated days were open for 8 to 12 hours and needed at
+most 6 agents. Each had a shift of 8 to 12 hours with one or three breaks, and a 4-hour shift,
+usually with a `max_per_day` of 1 to 3. On none of them did the roster with no team have more
+shortage than an ample team's, or the same shortage and more hours. Nor did it on any of 1,505 such
+days that were planned in weeks. It does less well where the opening hours pass midnight: of 500
+such nights, 13 were worse than the team's.
 
 With a team, the search is simulated annealing over each person's shifts, starts and breaks, with
 the same aims over the whole forecast. It tries a fixed number of changes from a fixed seed, so the
@@ -174,7 +182,7 @@ same files always give the same roster. A week for 100 people takes about 2 seco
 for 300 about 20, or over a minute if everyone works 24-hour shifts with six breaks. The time grows
 with the people times the days. Promised shifts make it quicker, since only their breaks can move.
 
-**How near it comes.** On 240 generated weeks that a team of 5 to 100 could just cover, with no hour
+**How near a team comes.** On 240 generated weeks that a team of 5 to 100 could just cover, with no hour
 to spare, it covered 196 in full. The worst was short by 0.54% of the agent hours needed, and all
 together by 0.03%. So a few short half hours don't show that your team can't cover them. With
 from a fifth to all of the covering roster promised, it covered 219 in full, and the worst was short
@@ -230,6 +238,8 @@ just the promised shifts, or an empty one if there are none, would pass with its
 - How good the roster is: nobody on it is spare, no further permitted shift would help a short half
   hour, and on tiny lines it's compared with every possible roster. On 100 weeks that one kind of
   shift could just cover, it misses at most 1 in 200 of the agent hours needed.
+  test/small_lines.py tries 100 of the small days above alone, and as many in weeks (or 1,500, if
+  it's given that number), and allows 1 in 100 to be worse than an ample team's.
 - How good a team's roster is. That no shift could be added, dropped or better shared is tested on
   generated teams, and on 200 tiny lines no possible roster is better. test/team_search.py tries 24
   of the weeks above (or 240, if it's given that number), times four weeks for 300 people, and

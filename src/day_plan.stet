@@ -32,6 +32,22 @@ pub fn DayPlan.add(edit self, shifts: [Shift], pattern: Pattern, count: Int) {
   for slot in pattern.slots_on_phones(shifts) { @demand[slot].lack -= count }
 }
 
+// Takes everyone off the day's shifts.
+pub fn DayPlan.clear(edit self, shifts: [Shift]) {
+  for pattern in @agents.keys() { @add(shifts, pattern, -@agents[pattern]) }
+  @agents.clear()
+}
+
+pub fn DayPlan.missing(self) -> Int { @demand.sum(demand => max(demand.lack, 0)) }
+
+pub fn DayPlan.slots_rostered(self, shifts: [Shift]) -> Int {
+  @agents.map((pattern, count) => count * pattern.cost(shifts)).sum()
+}
+
+pub fn DayPlan.cost(self, shifts: [Shift]) -> Int {
+  @slots_rostered(shifts) + @demand.sum(demand => demand.penalty(0))
+}
+
 // Returns how many more agents may work this shift, or none if there's no limit.
 pub fn DayPlan.room(self, shifts: [Shift], index: Size) -> Int? {
   if not shifts[index].runs_on(@date) { return 0 }

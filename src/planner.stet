@@ -1,6 +1,7 @@
 // Fits shifts around the need. Nothing here is trusted: roster.stet counts the cover, and checks
 // that the shifts are permitted.
 import time { Date }
+import ./branching
 import ./clock { half_hour }
 import ./day_plan { DayPlan, Demand }
 import ./patterns { Pattern, horizon, slots_per_day }
@@ -34,18 +35,28 @@ pub fn propose(needs: Map<Int, Size>, shifts: [Shift]) -> List<Duty> {
     draft.keep(day)
   }
 
-  // A change to one day's night shifts can make another day's worth changing.
+  draft.move_agents(dates, shifts)
+  for date in dates {
+    var day = draft.day(date)
+    branching.improve(edit day, shifts)
+    draft.keep(day)
+  }
+
+  draft.move_agents(dates, shifts)
+  draft.duties(shifts)
+}
+
+// A change to one day's night shifts can make another day's worth changing.
+fn Draft.move_agents(edit self, dates: [Date], shifts: [Shift]) {
   var is_changed = true
   while is_changed {
     is_changed = false
     for date in dates {
-      var day = draft.day(date)
+      var day = @day(date)
       if day.improve(shifts) { is_changed = true }
-      draft.keep(day)
+      @keep(day)
     }
   }
-
-  draft.duties(shifts)
 }
 
 // A shift can cover a half hour from its own day or from the day before.

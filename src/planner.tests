@@ -152,7 +152,7 @@ fn best_possible(needs: Map<Int, Size>, choices: [Duty], shifts: [Shift]) -> (In
   best
 }
 
-test "on 243 tiny lines it misses the fewest agents, and on all but one it takes the fewest hours" {
+test "on 243 tiny lines it misses the fewest agents, and takes the fewest hours" {
   limited = `
     {"name": "A", "length": "1:30", "starts": ["8:00-9:00"], "max_per_day": 2,
      "breaks": [{"minutes": 30, "after": "0:30"}]},
@@ -167,10 +167,7 @@ test "on 243 tiny lines it misses the fewest agents, and on all but one it takes
     duties = propose(needs, shifts)
     (fewest_missing, fewest_slots) = best_possible(needs, possible, shifts)
     expect missing(needs, duties) == fewest_missing
-
-    // Rounding never takes an agent back, and here its first choice costs half an hour.
-    extra_slots = if needs.values() == [0, 1, 1, 1, 1] { 1 } else { 0 }
-    expect rostered_slots(duties) == fewest_slots + extra_slots
+    expect rostered_slots(duties) == fewest_slots
   }
 }
 

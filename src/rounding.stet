@@ -5,7 +5,7 @@
 // before, whose own morning then needs those of the day before that. So each day has a handover,
 // which is the part of its need that it leaves to the day before. They're found working backward.
 import ./day_plan { DayPlan }
-import ./patterns { Pattern, Worth, slots_per_day }
+import ./patterns { Pattern, Worth, slots, slots_per_day }
 import ./policy { Shift }
 import ./simplex { Column, Row, Solution }
 
@@ -15,6 +15,9 @@ const missing_cost = 10_000.0
 // A handover is only one way to meet a later need, so it mustn't crowd out a need that's certain.
 const missed_handover_cost = missing_cost / 5.0
 
+// Keeping to a quota is worth more than all that one agent could cover.
+const missed_quota_cost = missing_cost * F64(slots_per_day + 1)
+
 // A difference smaller than this is taken for a rounding error.
 const slight = 1e-3
 
@@ -22,9 +25,12 @@ const slight = 1e-3
 const max_trials = 6
 
 // The cheapest way to cover what's still lacking. Only today's columns are labeled.
-type Fractions { problem: Problem, solution: Solution<Pattern?> }
+pub type Fractions { problem: Problem, solution: Solution<Pattern?> }
 
-data Share { pattern: Pattern, agents: F64, place: Int }
+pub data Share { pattern: Pattern, agents: F64, place: Int }
+
+// At least or at most this many agents start one of today's shifts in the slots up to `last_start`.
+pub data Quota { shift: Size, last_start: Int, agents: Int, is_least: Bool }
 
 // Returns the agents that today's own shifts leave lacking in each of its slots, if they do their
 // best for today and for tomorrow's handover, with as little help from yesterday's as they can.
@@ -60,23 +66,45 @@ pub fn fill(edit today: DayPlan, shifts: [Shift], tomorrow: DayPlan?, next_hando
   if tomorrow is some(day) { problem.add_openings(day, shifts, :tomorrow) }
 
   var fractions = Fractions(problem, shifts)
+  fractions.round(edit today, shifts)
+}
+
+// Covers what's lacking with just today's shifts, and keeps to the quotas.
+pub fn Fractions.within(today: DayPlan, shifts: [Shift], quotas: [Quota]) -> Fractions {
+  var problem = Problem {}
+  problem.add_slots(today.lacks(), missing_cost)
+  problem.add_openings(today, shifts, :today)
+  for quota in quotas { problem.add_quota(quota) }
+  Fractions(problem, shifts)
+}
+
+// Returns false if whole agents can't miss fewer than this roster does, or as few in fewer hours.
+// Either would save at least 1, and the half is for rounding errors.
+pub fn Fractions.could_beat(self, today: DayPlan, shifts: [Shift]) -> Bool {
+  @solution.cost < missing_cost * F64(today.missing()) + F64(today.slots_rostered(shifts)) - 0.5
+}
+
+pub fn Fractions.row_count(self) -> Size { @problem.rows.size }
+
+// Adds whole agents to `today`, until no share of its shifts is left.
+pub fn Fractions.round(edit self, edit today: DayPlan, shifts: [Shift]) {
   loop {
     // The fractions keep to each limit, but only as nearly as floats can.
-    shares = fractions.shares().filter(share => today.room(shifts, share.pattern.shift) != 0)
+    shares = @shares().filter(share => today.room(shifts, share.pattern.shift) != 0)
     largest = shares.first() else return
     var agents = whole(largest.agents.floor())
     if today.room(shifts, largest.pattern.shift) is some(room) { agents = min(agents, room) }
 
     if agents > 0 {
-      fractions.commit(shifts, largest, agents)
+      @commit(shifts, largest, agents)
       today.add(shifts, largest.pattern, agents)
     } else {
-      today.add(shifts, fractions.round_one_up(shifts, shares.first_items(max_trials)), 1)
+      today.add(shifts, @round_one_up(shifts, shares.first_items(max_trials)), 1)
     }
   }
 }
 
-fn whole(agents: F64) -> Int { agents.to_int() else panic("a share is finite") }
+pub fn whole(agents: F64) -> Int { agents.to_int() else panic("a share is finite") }
 
 fn Fractions.new(take problem: Problem, shifts: [Shift]) -> Fractions {
   solution = simplex.minimize(problem.rows, prices => problem.best_columns(shifts, prices))
@@ -84,7 +112,7 @@ fn Fractions.new(take problem: Problem, shifts: [Shift]) -> Fractions {
 }
 
 // Lists today's patterns, most used first.
-fn Fractions.shares(self) -> List<Share> {
+pub fn Fractions.shares(self) -> List<Share> {
   var shares = List<Share>()
   for use in @solution.uses() {
     if use.label is some(pattern) and use.amount > slight {
@@ -130,8 +158,8 @@ fn Fractions.round_one_up(edit self, shifts: [Shift], shares: [Share]) -> Patter
   pattern
 }
 
-// There's a row for each slot that lacks agents, and one for each limit. Slots are counted from the
-// start of yesterday, whose own have no rows.
+// There's a row for each slot that lacks agents, and one for each limit or quota. Slots are counted
+// from the start of yesterday, whose own have no rows.
 type Problem {
   rows: List<Row> = [],
   row_of_slot: List<Int?> = List.filled(slots_per_day, none),
@@ -145,8 +173,14 @@ table StartDay | first_slot: Int   | slot_cost: F64 {
   tomorrow     | 2 * slots_per_day | 1.0
 }
 
-// A shift that has room for more agents.
-data Opening { shift: Size, start_day: StartDay, limit_row: Int? }
+// A shift that has room for more agents, or some of its starts, with the limits that they count in.
+data Opening {
+  shift: Size,
+  start_day: StartDay,
+  first_start: Int = 0,
+  last_start: Int = slots_per_day - 1,
+  limit_rows: List<Int> = [],
+}
 
 fn Problem.add_slots(edit self, lacks: [Int], cost_under: F64) {
   for lack in lacks {
@@ -159,8 +193,27 @@ fn Problem.add_openings(edit self, day: DayPlan, shifts: [Shift], start_day: Sta
   for shift in 0..shifts.size {
     room = day.room(shifts, shift)
     if room == 0 { continue }
-    limit_row = room.map(amount => @add_row(Row { amount, cost_under: 0.0, may_be_over: false }))
-    @openings.push(Opening { shift, start_day, limit_row })
+    var opening = Opening { shift, start_day }
+    if room is some(amount) { opening.limit_rows.push(@add_row(at_most(amount))) }
+    @openings.push(opening)
+  }
+}
+
+fn at_most(amount: Int) -> Row { Row { amount, cost_under: 0.0, may_be_over: false } }
+
+// An opening is cut in two if the quota counts only some of its starts.
+fn Problem.add_quota(edit self, quota: Quota) {
+  at_least = Row { amount: quota.agents, cost_under: missed_quota_cost, may_be_over: true }
+  row = @add_row(if quota.is_least { at_least } else { at_most(quota.agents) })
+  for i in 0..@openings.size {
+    opening = @openings[i]
+    if opening.shift != quota.shift or opening.first_start > quota.last_start { continue }
+    if opening.last_start > quota.last_start {
+      @openings.push(Opening { ..opening, first_start: quota.last_start + 1 })
+      @openings[i].last_start = quota.last_start
+    }
+
+    @openings[i].limit_rows.push(row)
   }
 }
 
@@ -170,15 +223,21 @@ fn Problem.add_row(edit self, row: Row) -> Int {
 }
 
 fn Problem.best_columns(self, shifts: [Shift], prices: [F64]) -> List<Column<Pattern?>> {
-  @openings.map(opening => @best_column(opening, shifts, prices))
+  @openings.filter_map(opening => @best_column(opening, shifts, prices))
 }
 
-fn Problem.best_column(self, opening: Opening, shifts: [Shift], prices: [F64]) -> Column<Pattern?> {
+fn Problem.best_column(
+  self,
+  opening: Opening,
+  shifts: [Shift],
+  prices: [F64],
+) -> Column<Pattern?>? {
   row_of_slot = @row_of_slot[opening.start_day.first_slot..]
   worth = Worth.new(slot => if row_of_slot[slot] is some(row) { prices[row] } else { 0.0 })
-  pattern = worth.best_pattern(shifts, opening.shift)
+  until = opening.last_start + slots(shifts[opening.shift].length)
+  pattern = try worth.best_pattern_between(shifts, opening.shift, opening.first_start, until)
   var rows = pattern.slots_on_phones(shifts).filter_map(slot => row_of_slot[slot])
-  if opening.limit_row is some(row) { rows.push(row) }
+  rows.extend(opening.limit_rows)
   cost = opening.start_day.slot_cost * F64(pattern.cost(shifts))
   Column { label: if opening.start_day == :today { pattern } else { none }, cost, rows }
 }
