@@ -238,7 +238,7 @@ just the promised shifts, or an empty one if there are none, would pass with its
 - How good the roster is: nobody on it is spare, no further permitted shift would help a short half
   hour, and on tiny lines it's compared with every possible roster. On 100 weeks that one kind of
   shift could just cover, it misses at most 1 in 200 of the agent hours needed.
-  test/small_lines.py tries 100 of the small days above alone, and as many in weeks (or 1,500, if
+  test/small_lines.py tries 70 of the small days above alone, and as many in weeks (or 1,500, if
   it's given that number), and allows 1 in 100 to be worse than an ample team's.
 - How good a team's roster is. That no shift could be added, dropped or better shared is tested on
   generated teams, and on 200 tiny lines no possible roster is better. test/team_search.py tries 24

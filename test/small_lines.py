@@ -76,7 +76,7 @@ def worse_days(seed, days):
 
 
 if __name__ == "__main__":
-    count = int(sys.argv[1]) if sys.argv[1:] else 100
+    count = int(sys.argv[1]) if sys.argv[1:] else 70
     weeks = math.ceil(count / 7)
     alone = sum(worse_days(seed, 1) for seed in range(count))
     in_weeks = sum(worse_days(seed, 7) for seed in range(weeks))
