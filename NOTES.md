@@ -20,7 +20,8 @@
 10. With a team, each agent on the roster is exactly one named person's shift, with the same times
     and breaks.
 11. Without `--team`, nothing about teams changes a plan.
-12. Every plan that's printed has each promised shift, on its date, at its start and with its person.
+12. Every plan that's printed has each promised shift, on its date, at its start and with its
+    person.
 13. If nothing is promised, nothing about promises changes a plan.
 14. A promise that breaks the policy or a person's limits is refused, even one before the forecast.
 
@@ -70,8 +71,9 @@
   include tabs and line breaks, and U+007F to U+009F. Marks of text direction are accepted.
 - The white space that can't begin or end a name is Unicode's, which includes the no-break spaces,
   and also the spaces of no width: U+200B, U+2060 and U+FEFF.
-- A time that's too large is refused with its limit. That's 23:30 for a shift's or a promise's start,
-  for `from` and for a row's time, and 24:00 for `length`, `rest`, `until` and a break's `after`.
+- A time that's too large is refused with its limit. That's 23:30 for a shift's or a promise's
+  start, for `from` and for a row's time, and 24:00 for `length`, `rest`, `until` and a break's
+  `after`.
 - A shift is at most 24 hours. Each break has to end before the next one's earliest start, and by
   the end of the shift, even if it begins as late as it may.
 - A shift belongs to the date that it starts on. One that isn't promised starts no earlier than the

@@ -182,9 +182,9 @@ same files always give the same roster. A week for 100 people takes about 2 seco
 for 300 about 20, or over a minute if everyone works 24-hour shifts with six breaks. The time grows
 with the people times the days. Promised shifts make it quicker, since only their breaks can move.
 
-**How near a team comes.** On 240 generated weeks that a team of 5 to 100 could just cover, with no hour
-to spare, it covered 196 in full. The worst was short by 0.54% of the agent hours needed, and all
-together by 0.03%. So a few short half hours don't show that your team can't cover them. With
+**How near a team comes.** On 240 generated weeks that a team of 5 to 100 could just cover, with no
+hour to spare, it covered 196 in full. The worst was short by 0.54% of the agent hours needed, and
+all together by 0.03%. So a few short half hours don't show that your team can't cover them. With
 from a fifth to all of the covering roster promised, it covered 219 in full, and the worst was short
 by 0.29%.
 
@@ -225,8 +225,9 @@ The first three checks are proved to pass every plan that keeps those rules, and
 
 **What the proofs and checks leave out.** They don't reach reading the files and the values in them
 (such as leave and promises), the model's arithmetic, or printing the tables and totals. They know
-nothing of shifts outside the run that aren't promised. Nor do they say that the roster is a good one: a roster of
-just the promised shifts, or an empty one if there are none, would pass with its shortages listed.
+nothing of shifts outside the run that aren't promised. Nor do they say that the roster is a good
+one: a roster of just the promised shifts, or an empty one if there are none, would pass with its
+shortages listed.
 
 **Only tested:**
 - The model's numbers, which rest on the C library. They agree with a simulation of the calls, and
@@ -253,6 +254,6 @@ just the promised shifts, or an empty one if there are none, would pass with its
   policy, recounts its cover minute by minute, and compares every need, share and wait with
   test/reference.py, which works them out by integration. test/team_audit.py does the same with 20
   generated teams, and checks the printed people and hours against their limits and the roster.
-  It plans each again with some shifts promised, and looks for those in what's printed. Then it plans
-  the weeks that follow, with all of the first plan promised.
+  It plans each again with some shifts promised, and looks for those in what's printed. Then it
+  plans the weeks that follow, with all of the first plan promised.
 - How fast it is. slow/speed.py times a year and twelve generated months, and is run by hand.
