@@ -95,7 +95,7 @@ week. Nobody starts two on one date. Two more tables follow the roster:
 Nobody could work one more shift that helps a short half hour, and no shift could be dropped without
 adding shortage. Work is shared by load, which is a week's hours divided by `max_hours`: nobody
 keeps a shift that someone else could take and still have a lower load than the keeper has now.
-A promised shift is never dropped or shared.
+A promised shift counts in the load, but is never dropped or shared.
 
 ### Promised shifts
 A small change to your files can move most of a roster. To plan again without moving the shifts that
@@ -142,6 +142,8 @@ late for that, list the date in their `away`. That can't be done for someone who
 shift ends on it, so look at what they're given.
 
 ## Limits
+- **Without a team, the roster only counts the agents on each shift.** It knows nothing of anyone's
+  weekly hours or rest between shifts.
 - **A run knows only the shifts that it plans, and those that are promised.** Apart from those,
   everyone begins it rested, with no days in a row behind them, and with all their hours for each
   week, even one that the forecast only partly covers. A promise can't be after the forecast's last
@@ -165,9 +167,10 @@ improved by moving them. A day with agents to spare can help a busier one later 
 the night shifts between them. A day with up to 50 agents is then searched by branch and bound, for
 a fixed amount of work. The search aims for the fewest missing agent half hours, then an even spread
 of any shortage, and then the fewest hours. It comes close, but may miss the best: when the limits
-are tight, it can leave some half hours short that another roster would cover. With a few kinds of
-shift and up to a few hundred agents, a week takes about a second, and a year that never closes
-about a minute.
+are tight, it can leave some half hours short that another roster would cover. On a line that never
+closes, that can be a few agent hours a week. The same files always give the same roster. With a few
+kinds of shift and up to a few hundred agents, a week takes about a second, and a year that never
+closes about a minute.
 
 **How near it comes on small lines.** 1,500 generated days were open for 8 to 12 hours and needed at
 most 6 agents. Each had a shift of 8 to 12 hours with one or three breaks, and a 4-hour shift,
