@@ -1,6 +1,7 @@
 // These tests run the real main on a simulated machine.
 import server/scenarios { CommandResult, run_command, start_command, write_file }
 import ./clock
+import ./samples { policy_json, shift_named, team_json }
 
 const calls = """
   date,time,calls
@@ -9,11 +10,15 @@ const calls = """
   2027-01-11,9:00,10
   """
 
-const shifts = `
-  {"target": {"percent": 80, "within_seconds": 20}, "handle_seconds": 240, "patience_seconds": 90,
-   "shifts": [{"name": "Early", "length": "1:30", "starts": ["8:00"], "max_per_day": 20,
-               "breaks": [{"minutes": 15, "after": "0:30-1:00"}]}]}
-  `
+// A shift for those three half hours, with one break.
+fn early_with_break(name: Str = "Early", max_per_day: Int = 20, after: Str = "0:30-1:00") -> Text {
+  """
+    \{"name": "{name}", "length": "1:30", "starts": ["8:00"], "max_per_day": {max_per_day},
+     "breaks": [\{"minutes": 15, "after": "{after}"}]}
+    """
+}
+
+const shifts: Text = policy_json(early_with_break())
 
 fn with_tool(scene: fn()) {
   scenarios.run(main, autostart: false, files: [("calls", calls), ("shifts", shifts)], scene)
@@ -58,7 +63,7 @@ test "it lists every short half hour, and exits with 1" with scenarios {
 
     """
   with_tool(() => {
-    write_file("tight", shifts.replace(`day": 20`, `day": 14`).replace("0:30-1:00", "1:00"))
+    write_file("tight", policy_json(early_with_break(max_per_day: 14, after: "1:00")))
     outcome = run_command("calls tight")
     expect outcome.exit_code == 1 and outcome.stderr == "" and outcome.stdout.ends_with(ending)
   })
@@ -71,7 +76,7 @@ test "the roster can be printed as CSV, in which a name can't be a formula" with
 
     `
   with_tool(() => {
-    write_file("odd", shifts.replace("Early", "=A1"))
+    write_file("odd", policy_json(early_with_break("=A1")))
     expect run_command("calls odd --csv roster") == CommandResult { stdout: expected }
   })
 }
@@ -91,7 +96,7 @@ test "with CSV, short half hours are still listed, on standard error" with scena
 
     """
   with_tool(() => {
-    write_file("tight", shifts.replace(`day": 20`, `day": 14`))
+    write_file("tight", policy_json(early_with_break(max_per_day: 14)))
     expect run_command("calls tight --csv waits") == CommandResult { exit_code: 1, stdout, stderr }
   })
 }
@@ -105,17 +110,14 @@ test "a mistake names its file, and nothing is planned" with scenarios {
     expect run_command("x shifts") == refusal("x: no such file or folder")
     write_file("bad", calls.replace("8:30", "8:00"))
     expect run_command("bad shifts") == refusal("bad: 2027-01-11 08:00 is listed twice")
-    write_file("bad", shifts.replace("240", "0"))
+    write_file("bad", policy_json(early_with_break(), handle_seconds: 0))
     expect run_command("calls bad") == refusal(`bad: "handle_seconds": must be from 1 to 86400`)
     expect run_command("calls").exit_code == 2
   })
 }
 
-const weekday_mornings = `
-  {"target": {"percent": 80, "within_seconds": 20}, "handle_seconds": 240, "patience_seconds": 90,
-   "shifts": [{"name": "Early", "length": "1:00", "starts": ["8:00"]}],
-   "open": [{"days": ["mon", "tue", "wed", "thu", "fri"], "from": "8:00", "until": "9:00"}]}
-  `
+const weekday_mornings =
+  `{"days": ["mon", "tue", "wed", "thu", "fri"], "from": "8:00", "until": "9:00"}`
 
 fn run_on(forecast: Str, rules: Str, options: Str = "") -> CommandResult {
   write_file("calls", forecast)
@@ -139,8 +141,9 @@ test "a forecast that doesn't match the opening hours is refused" with scenarios
     ),
   )
 
+  rules = policy_json(early, open: weekday_mornings)
   with_tool(() => {
-    expect run_on("date,time,calls\n{rows}", weekday_mornings) == refusal("calls: {message}")
+    expect run_on("date,time,calls\n{rows}", rules) == refusal("calls: {message}")
   })
 }
 
@@ -155,9 +158,10 @@ test "a closed half hour needs no row, and is printed if it has one with no call
     2027-01-18,09:00,0
 
     """
-  rules = weekday_mornings
-    .replace(`["8:00"]}`, `["8:00"]}, {"name": "Late", "length": "0:30", "starts": ["23:30"]}`)
-    .replace(`"9:00"}`, `"9:00"}, {"days": ["fri"], "from": "23:30", "until": "24:00"}`)
+  rules = policy_json(
+    early + `, {"name": "Late", "length": "0:30", "starts": ["23:30"]}`,
+    open: weekday_mornings + `, {"days": ["fri"], "from": "23:30", "until": "24:00"}`,
+  )
   expected = """
     Target: 80% of calls answered within 20 seconds
 
@@ -186,17 +190,12 @@ test "a closed half hour needs no row, and is printed if it has one with no call
   })
 }
 
-const one_shift = `
-  {"target": {"percent": 80, "within_seconds": 20}, "handle_seconds": 240, "patience_seconds": 90,
-   "shifts": [{"name": "Early", "length": "1:00", "starts": ["8:00"]}]}
-  `
-
 const one_hour = "date,time,calls\n2027-01-11,08:00,22\n2027-01-11,08:30,38\n"
 
 test "a target of 0.8 is refused, with how to write 80%" with scenarios {
   message = `shifts: "target.percent": must be at least 1 and below 100 (80% is written 80)`
   with_tool(() => {
-    expect run_on(one_hour, one_shift.replace("80", "0.8")) == refusal(message)
+    expect run_on(one_hour, policy_json(early, percent: "0.8")) == refusal(message)
   })
 }
 
@@ -230,21 +229,22 @@ test "an ordinary export is accepted" with scenarios {
 
     """
   with_tool(() => {
-    expect run_on(forecast, one_shift) == CommandResult { stdout: expected }
+    expect run_on(forecast, policy_json(early)) == CommandResult { stdout: expected }
   })
 }
 
 test "a mistake below a blank row has the file's own line number" with scenarios {
   forecast = "date,time,calls,handle_seconds\n2027-01-11,08:00,0,0\n,,,\n2027-01-11,08:30,22,0\n"
   with_tool(() => {
-    expect run_on(forecast, one_shift)
+    expect run_on(forecast, policy_json(early))
       == refusal("calls: handle_seconds: must be from 1 to 86400, on line 4")
   })
 }
 
 test "a shift's name that would clear the terminal is refused" with scenarios {
+  rules = policy_json(shift_named(`Early\u001b[2J`))
   with_tool(() => {
-    expect run_on(one_hour, one_shift.replace("Early", `Early\u001b[2J`), each("", "--csv roster"))
+    expect run_on(one_hour, rules, each("", "--csv roster"))
       == refusal(`shifts: "shifts[0].name": can't have a control character`)
   })
 }
@@ -253,9 +253,8 @@ test "no character in a name can control the terminal or split a row" with scena
   with_tool(() => {
     for code in List.filled_by(0xa2, code => code) + [0x200d, 0x200f, 0x2028] {
       name = "Ear\\u{code.hex(4)}ly"
-      rules = one_shift
-        .replace("Early", name)
-        .replace(`[{"name`, `[{"name": "A", "length": "1:00", "starts": ["3:00"]}, {"name`)
+      rules =
+        policy_json(`{"name": "A", "length": "1:00", "starts": ["3:00"]}, ` + shift_named(name))
       outcome = run_on(one_hour, rules, "--csv roster")
       if code < 0x20 or 0x7f <= code <= 0x9f {
         expect outcome == refusal(`shifts: "shifts[1].name": can't have a control character`)
@@ -267,8 +266,8 @@ test "no character in a name can control the terminal or split a row" with scena
       // A name that isn't known can be repeated in the refusal, which escapes all but a tab.
       column = "Ear{Char.of(u32(code)) else panic("that's a character")}ly"
       for refused in [
-        run_on("\"{column}\"", one_shift),
-        run_on(one_hour, one_shift.replace("length", name)),
+        run_on("\"{column}\"", policy_json(early)),
+        run_on(one_hour, policy_json(`{"name": "A", "` + name + `": "1:00", "starts": ["8:00"]}`)),
       ] {
         expect refused.exit_code == 2
         expect not refused.stderr.trim_suffix("\n").replace("\t", " ").has_controls()
@@ -309,8 +308,8 @@ test "a damaged file gives a whole report or a refusal, and never a crash" (
   })
 }
 
-// Runs with a team, a target of 80% in 20 seconds, 11 hours of rest and at most `in_a_row` days in
-// a row. `rows` are the forecast's, and `kinds` and `people` are in JSON.
+// Runs with the usual policy and team. `rows` are the forecast's, and `kinds` and `people` are in
+// JSON.
 fn run_team(
   rows: Str,
   kinds: Str,
@@ -318,14 +317,11 @@ fn run_team(
   options: Str = "",
   in_a_row: Int = 5,
 ) -> CommandResult {
-  write_file(
-    "team",
-    `{"rest": "11:00", "max_days_in_a_row": ` + "{in_a_row}" + `, "people": [` + people + "]}",
-  )
-  run_on("date,time,calls\n{rows}\n", one_shift.replace(early, kinds), "--team team {options}")
+  write_file("team", team_json(people, in_a_row: in_a_row))
+  run_on("date,time,calls\n{rows}\n", policy_json(kinds), "--team team {options}")
 }
 
-const early = `{"name": "Early", "length": "1:00", "starts": ["8:00"]}`
+const early: Text = shift_named("Early")
 
 // Gives both half hours from 8:00 these calls, on each of these days of January 2027.
 fn mornings(days: [Int], each_calls: Int) -> Text {
@@ -530,10 +526,9 @@ test "a damaged team gives a whole report or a refusal, and never a crash" (
   position: u16,
   new_byte: u8?,
 ) with scenarios {
-  people = `
-    {"rest": "11:00", "max_days_in_a_row": 5, "people": [{"name": "A", "max_hours": 37.5,
-     "shifts": ["Early"], "days": ["mon"], "away": ["2027-01-12"]}]}
-    `
+  people = team_json(
+    `{"name": "A", "max_hours": 37.5, "shifts": ["Early"], "days": ["mon"], "away": ["2027-01-12"]}`
+  )
   with_tool(() => {
     write_file("bad", damaged(people, position, new_byte))
     outcome = run_command("calls shifts --team bad")
@@ -874,9 +869,8 @@ test "an option that's given twice is refused, however it's written" with scenar
   )
 
   with_tool(() => {
-    people = `{"rest": "11:00", "max_days_in_a_row": 5, "people": [{"name": "A", "max_hours": 40}]}`
-    write_file("team", people)
-    write_file("other", people.replace("A", "B"))
+    write_file("team", team_json(`{"name": "A", "max_hours": 40}`))
+    write_file("other", team_json(`{"name": "B", "max_hours": 40}`))
     outcome =
       run_command("{option}{each(" ", "=")}{first} calls shifts {option}{each(" ", "=")}{second}")
     expect outcome.exit_code == 2 and outcome.stdout == ""
@@ -886,42 +880,36 @@ test "an option that's given twice is refused, however it's written" with scenar
 
 test "a time that's too long or too late is refused with its limit" with scenarios {
   rows = mornings([11], 1)
+  too_long = `{"name": "Hour", "length": "24:30", "starts": ["8:00-9:00"]}`
   person = `{"name": "A", "max_hours": 40, ` + promised([(11, "Hour", "32:30")]) + "}"
   with_tool(() => {
-    expect run_team(rows, hour.replace("1:00", "24:30"), person)
+    expect run_team(rows, too_long, person)
       == refusal(`shifts: "shifts[0].length": must be at most 24:00`)
     expect run_team(rows, hour, person)
       == refusal(`team: "people[0].promised[0].start": must be no later than 23:30`)
 
-    write_file(
-      "team",
-      `{"rest": "24:30", "max_days_in_a_row": 5, "people": [{"name": "A", "max_hours": 40}]}`,
-    )
+    write_file("team", team_json(`{"name": "A", "max_hours": 40}`, rest: "24:30"))
     expect run_command("calls shifts --team team") == refusal(`team: "rest": must be at most 24:00`)
   })
 }
 
 // Each time in the three files has a name in capitals here, which `run_with_time` replaces.
-const timed_files = [
-  ("calls", "date,time,calls\n2027-01-11,ROW,0\n"),
-  (
-    "shifts",
+fn timed_files() -> List<(Text, Text)> {
+  kinds = `
+    {"name": "A", "length": "LENGTH", "starts": ["START", "0:00-LAST"]},
+    {"name": "B", "length": "24:00", "starts": ["0:00"],
+     "breaks": [{"minutes": 30, "after": "0:00-AFTER"}]}
     `
-      {"target": {"percent": 80, "within_seconds": 20}, "handle_seconds": 240, "patience_seconds": 90,
-       "open": [{"days": [], "from": "FROM", "until": "UNTIL"}],
-       "shifts": [{"name": "A", "length": "LENGTH", "starts": ["START", "0:00-LAST"]},
-                  {"name": "B", "length": "24:00", "starts": ["0:00"],
-                   "breaks": [{"minutes": 30, "after": "0:00-AFTER"}]}]}
-      `,
-  ),
-  (
-    "team",
+  person = `
+    {"name": "A", "max_hours": 40,
+     "promised": [{"date": "2027-01-11", "shift": "A", "start": "PROMISED"}]}
     `
-      {"rest": "REST", "max_days_in_a_row": 5, "people": [{"name": "A", "max_hours": 40,
-       "promised": [{"date": "2027-01-11", "shift": "A", "start": "PROMISED"}]}]}
-      `,
-  ),
-]
+  [
+    ("calls", "date,time,calls\n2027-01-11,ROW,0\n"),
+    ("shifts", policy_json(kinds, open: `{"days": [], "from": "FROM", "until": "UNTIL"}`)),
+    ("team", team_json(person, rest: "REST")),
+  ]
+}
 
 table TimeField | entry: Str                        | limit: Str {
   row           | "calls: time: "                   | "23:30"
@@ -937,7 +925,7 @@ table TimeField | entry: Str                        | limit: Str {
 
 // Runs with this time in one field, and 23:30 in the others, apart from an `until` of 24:00.
 fn run_with_time(field: TimeField, time: Str) -> CommandResult {
-  for (name, template) in timed_files {
+  for (name, template) in timed_files() {
     var text = template.replace(field.name.upper_ascii(), time).replace("UNTIL", "24:00")
     for other in TimeField.all { text = text.replace(other.name.upper_ascii(), "23:30") }
     write_file(name, text)
@@ -985,7 +973,7 @@ test "with no team, a small line isn't given long shifts where short ones would 
 
     """
   with_tool(() => {
-    expect run_on("date,time,calls\n{rows}", one_shift.replace(early, kinds), "--csv roster")
+    expect run_on("date,time,calls\n{rows}", policy_json(kinds), "--csv roster")
       == CommandResult { stdout }
   })
 }

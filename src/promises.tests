@@ -1,6 +1,6 @@
 import random
 import ./queue { Traffic }
-import ./samples { monday, policy_with }
+import ./samples { monday, policy_with, team_json }
 import ./sketches { any_line }
 
 const traffic = Traffic { calls: 1.0, handle_seconds: 240.0, patience_seconds: 90.0 }
@@ -29,7 +29,7 @@ fn complaint(people: [Text]) -> Text {
   shifts = policy_with(kinds).shifts
   named = List.filled_by(people.size, i => `{"name": "P` + "{i}\", {people[i]}}").join(", ")
   rows = [0, 9].map(day => HalfHour { start: monday("12:00") + day * clock.day, traffic })
-  staff = team.parse(`{"rest": "11:00", "max_days_in_a_row": 3, "people": [` + named + "]}", shifts)
+  staff = team.parse(team_json(named, in_a_row: 3), shifts)
   check(staff, shifts, rows) catch e { return "{e}" }
   "accepted"
 }

@@ -1,28 +1,45 @@
-// Helpers for the tests of several modules.
+// Samples for the tests of several modules.
 import time { Date }
 import ./clock { Hours }
 import ./policy { Policy }
 import ./team { Team }
 
-// Returns a policy of 80% in 20 seconds, with these shifts, which are in JSON.
-pub fn policy_with(shifts: Str) -> Policy {
-  start = `{"target": {"percent": 80, "within_seconds": 20}, "handle_seconds": 240,`
-  policy.parse(start + ` "patience_seconds": 90, "shifts": [` + shifts + "]}") catch e {
-    panic("a sample isn't valid: {e}")
-  }
+// Writes a policy's file. Its usual target is 80% in 20 seconds. `shifts` and `open` are the items
+// of those lists, in JSON.
+pub fn policy_json(
+  shifts: Str,
+  open: Str? = none,
+  percent: Str = "80",
+  handle_seconds: Int = 240,
+) -> Text {
+  opening = if open is some(entries) { ", \"open\": [{entries}]" } else { "" }
+  """
+    \{"target": \{"percent": {percent}, "within_seconds": 20},
+     "handle_seconds": {handle_seconds}, "patience_seconds": 90, "shifts": [{shifts}]{opening}}
+    """
 }
 
-// Returns a team with 11 hours of rest and at most 5 days in a row. The people are in JSON, and
-// their `shifts` may name A and B.
+// Writes a shift for the hour from 8:00. Its name may have JSON's escapes.
+pub fn shift_named(name: Str) -> Text {
+  `{"name": "` + name + `", "length": "1:00", "starts": ["8:00"]}`
+}
+
+// Writes a team's file. `people` are the items of that list, in JSON.
+pub fn team_json(people: Str, rest: Str = "11:00", in_a_row: Int = 5) -> Text {
+  """
+    \{"rest": "{rest}", "max_days_in_a_row": {in_a_row}, "people": [{people}]}
+    """
+}
+
+// Returns the usual policy with these shifts, which are in JSON.
+pub fn policy_with(shifts: Str) -> Policy {
+  policy.parse(policy_json(shifts)) catch e { panic("a sample isn't valid: {e}") }
+}
+
+// Returns the usual team with these people, who are in JSON. Their `shifts` may name A and B.
 pub fn team_with(people: Str) -> Team {
-  shift = `{"name": "A", "length": "1:00", "starts": ["8:00"]}`
-  shifts = policy_with(shift + "," + shift.replace("A", "B")).shifts
-  team.parse(
-    `{"rest": "11:00", "max_days_in_a_row": 5, "people": [` + people + "]}",
-    shifts,
-  ) catch e {
-    panic("a sample isn't valid: {e}")
-  }
+  shifts = policy_with(shift_named("A") + ", " + shift_named("B")).shifts
+  team.parse(team_json(people), shifts) catch e { panic("a sample isn't valid: {e}") }
 }
 
 // Returns a moment on a Monday.

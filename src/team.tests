@@ -1,4 +1,4 @@
-import ./samples { policy_with }
+import ./samples { policy_json, policy_with, shift_named, team_json }
 
 const valid = `
   {"rest": "11:00", "max_days_in_a_row": 5,
@@ -111,10 +111,7 @@ test "a promise needs its three names and no others, each with a proper value" {
 }
 
 test "a team has to have somebody in it, and no name that the format lacks" {
-  expect parsed(`{"rest": "11:00", "max_days_in_a_row": 5, "people": []}`) fails json.Error {
-    path: "people",
-    ..,
-  }
+  expect parsed(team_json("")) fails json.Error { path: "people", .. }
 
   expect complaint(": 5,", `: 5, "pay": 1,`).ends_with("isn't allowed here")
 }
@@ -128,10 +125,7 @@ fn spaces() -> List<Int> {
 
 // Returns the errors for a person and for a shift with this name, which is in JSON.
 fn name_complaints(name: Str) -> (Text, Text) {
-  shifts = `[{"name": "` + name + `", "length": "1:00", "starts": ["8:00"]}]`
-  rules = `{"target": {"percent": 80, "within_seconds": 20}, "handle_seconds": 240,`
-    + ` "patience_seconds": 90, "shifts": `
-    + "{shifts}}"
+  rules = policy_json(shift_named(name))
   _ = policy.parse(rules) catch e { return (complaint("Bo", name), "{e}") }
   (complaint("Bo", name), "accepted")
 }
