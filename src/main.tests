@@ -1,7 +1,7 @@
 // These tests run the real main on a simulated machine.
 import server/scenarios { CommandResult, run_command, start_command, write_file }
 import ./clock
-import ./samples { policy_json, shift_named, team_json }
+import ./samples { person_json, policy_json, shift_named, team_json }
 
 const calls = """
   date,time,calls
@@ -545,13 +545,10 @@ test "a damaged team gives a whole report or a refusal, and never a crash" (
 const hour = `{"name": "Hour", "length": "1:00", "starts": ["8:00-9:00"]}`
 
 test "a mistake in a promise names its file and its entry" with scenarios {
-  too_late = `
-    {"name": "A", "max_hours": 40},
-    {"name": "B", "max_hours": 40, "promised": [{"date": "2027-01-11", "shift": "Hour", "start": "8:00"},
-                                                {"date": "2027-01-12", "shift": "Hour", "start": "8:00"}]}
-    `
-  unknown = `{"name": "A", "max_hours": 40, "promised": [{"date": "2027-01-11", "shift": "Late", "start": "8:00"}]}`
-  on_leave = unknown.replace("Late", "Hour").replace("40", `40, "away": ["2027-01-11"]`)
+  too_late = `{"name": "A", "max_hours": 40}, `
+    + person_json("B", `"max_hours": 40`, ["11 Hour 8:00", "12 Hour 8:00"])
+  unknown = person_json("A", `"max_hours": 40`, ["11 Late 8:00"])
+  on_leave = person_json("A", `"max_hours": 40, "away": ["2027-01-11"]`, ["11 Hour 8:00"])
   (people, message) = each(
     (
       too_late,
@@ -566,19 +563,8 @@ test "a mistake in a promise names its file and its entry" with scenarios {
   })
 }
 
-// Returns a person's `promised`, in JSON. Each is a day of January 2027, a shift and its start.
-fn promised(entries: [(Int, Str, Str)]) -> Text {
-  objects = entries.map(((day, shift, start)) => {
-    `{"date": "2027-01-` + "{day}\", \"shift\": \"{shift}\", \"start\": \"{start}\"}"
-  })
-
-  `"promised": [` + objects.join(", ") + "]"
-}
-
 test "a promised shift isn't handed over to share the work" with scenarios {
-  people = `{"name": "A", "max_hours": 40}, {"name": "B", "max_hours": 8, `
-    + promised([(11, "Hour", "8:00")])
-    + "}"
+  people = `{"name": "A", "max_hours": 40}, ` + person_json("B", `"max_hours": 8`, ["11 Hour 8:00"])
   stdout = """
     Target: 80% of calls answered within 20 seconds
 
@@ -612,9 +598,8 @@ test "a promised shift isn't handed over to share the work" with scenarios {
 
 test "the rest of the roster is fitted around a promised shift" with scenarios {
   rows = mornings([11], 1) + "\n2027-01-11,09:00,1\n2027-01-11,09:30,1"
-  people = `{"name": "A", "max_hours": 40, `
-    + promised([(11, "Hour", "9:00")])
-    + `}, {"name": "B", "max_hours": 40, "promised": []}`
+  people = person_json("A", `"max_hours": 40`, ["11 Hour 9:00"])
+    + `, {"name": "B", "max_hours": 40, "promised": []}`
   stdout = """
     Name,Date,Start,End,Shift,Breaks
     A,2027-01-11,09:00,10:00,Hour,
@@ -628,7 +613,7 @@ test "the rest of the roster is fitted around a promised shift" with scenarios {
 
 test "a promised start stays though another would cover more" with scenarios {
   rows = mornings([11], 1) + "\n2027-01-11,09:00,0"
-  person = `{"name": "A", "max_hours": 40, ` + promised([(11, "Hour", "8:30")]) + "}"
+  person = person_json("A", `"max_hours": 40`, ["11 Hour 8:30"])
   stdout = """
     Target: 80% of calls answered within 20 seconds
 
@@ -667,9 +652,8 @@ test "a promised shift's breaks are placed for the need" with scenarios {
     + "\n2027-01-11,09:00,0\n2027-01-11,09:30,1"
     + "\n2027-01-12,08:00,1\n2027-01-12,08:30,0\n2027-01-12,09:00,1\n2027-01-12,09:30,1"
   long = `{"name": "Long", "length": "2:00", "starts": ["8:00"], "breaks": [{"minutes": 30, "after": "0:30-1:00"}]}`
-  people = `{"name": "A", "max_hours": 40}, {"name": "B", "max_hours": 20, `
-    + promised([(12, "Long", "8:00"), (11, "Long", "08:00")])
-    + "}"
+  people = `{"name": "A", "max_hours": 40}, `
+    + person_json("B", `"max_hours": 20`, ["12 Long 8:00", "11 Long 08:00"])
   stdout = """
     Name,Date,Start,End,Shift,Breaks
     B,2027-01-11,08:00,10:00,Long,09:00-09:30
@@ -683,11 +667,9 @@ test "a promised shift's breaks are placed for the need" with scenarios {
 
 test "a promised shift stays on a date that has no calls, or no rows" with scenarios {
   rows = mornings([11], 1) + "\n" + mornings([13], 0)
-  people = `{"name": "A", "max_hours": 40, `
-    + promised([(10, "Hour", "9:00")])
-    + `}, {"name": "B", "max_hours": 20, `
-    + promised([(12, "Hour", "8:30"), (13, "Hour", "8:00")])
-    + "}"
+  people = person_json("A", `"max_hours": 40`, ["10 Hour 9:00"])
+    + ", "
+    + person_json("B", `"max_hours": 20`, ["12 Hour 8:30", "13 Hour 8:00"])
   stdout = """
     Target: 80% of calls answered within 20 seconds
 
@@ -735,9 +717,8 @@ test "a night that's promised before the forecast covers its first morning" with
     {"name": "Night", "length": "2:00", "starts": ["23:00"]},
     {"name": "Early", "length": "0:30", "starts": ["0:00"]}
     `
-  people = `{"name": "A", "max_hours": 40}, {"name": "B", "max_hours": 8, `
-    + promised([(10, "Night", "23:00")])
-    + "}"
+  people =
+    `{"name": "A", "max_hours": 40}, ` + person_json("B", `"max_hours": 8`, ["10 Night 23:00"])
   stdout = """
     Name,Date,Start,End,Shift,Breaks
     A,2027-01-11,00:00,00:30,Early,
@@ -752,10 +733,8 @@ test "a night that's promised before the forecast covers its first morning" with
 test "a shift that's promised far from any row still counts toward its person's limits"
     with scenarios {
   (hours, in_a_row) = each((3, 5), (40, 3))
-  person = `{"name": "A", "max_hours": `
-    + "{hours}, "
-    + promised([13, 14, 15].map(day => (day, "Hour", "8:00")))
-    + "}"
+  person =
+    person_json("A", "\"max_hours\": {hours}", ["13 Hour 8:00", "14 Hour 8:00", "15 Hour 8:00"])
   stdout = """
     Name,Date,Start,End,Shift,Breaks
     A,2027-01-13,08:00,09:00,Hour,
@@ -773,9 +752,7 @@ test "a shift that's promised far from any row still counts toward its person's 
 test "shifts worked earlier in the week count toward the week's hours" with scenarios {
   rows = "2027-01-13,09:00,1\n2027-01-13,09:30,1\n2027-01-14,09:00,1\n2027-01-14,09:30,0"
   day = `{"name": "Day", "length": "8:00", "starts": ["9:00"]}`
-  ann = `{"name": "Ann", "max_hours": 24, `
-    + promised([(11, "Day", "9:00"), (12, "Day", "9:00")])
-    + "}"
+  ann = person_json("Ann", `"max_hours": 24`, ["11 Day 9:00", "12 Day 9:00"])
   stdout = """
     Target: 80% of calls answered within 20 seconds
 
@@ -814,16 +791,9 @@ test "shifts worked earlier in the week count toward the week's hours" with scen
   })
 }
 
-// Returns a person's `promised`, in JSON, with the shift Hour from 8:00 on each of these dates.
-fn promised_hours(dates: [Str]) -> Text {
-  objects = dates.map(date => `{"date": "` + date + `", "shift": "Hour", "start": "8:00"}`)
-  `"promised": [` + objects.join(", ") + "]"
-}
-
 test "days in a row before the forecast carry into it" with scenarios {
-  people = `{"name": "A", "max_hours": 40, `
-    + promised_hours(["2027-01-08", "2027-01-09", "2027-01-10"])
-    + `}, {"name": "B", "max_hours": 1}`
+  people = person_json("A", `"max_hours": 40`, ["08 Hour 8:00", "09 Hour 8:00", "10 Hour 8:00"])
+    + `, {"name": "B", "max_hours": 1}`
   stdout = """
     Name,Date,Start,End,Shift,Breaks
     A,2027-01-08,08:00,09:00,Hour,
@@ -839,15 +809,14 @@ test "days in a row before the forecast carry into it" with scenarios {
 }
 
 test "a promise may be 28 days before the forecast, and no more" with scenarios {
-  person = `{"name": "A", "max_hours": 40, `
+  in_range = person_json("A", `"max_hours": 40`, ["2026-12-14 Hour 8:00"])
+  too_early = person_json("A", `"max_hours": 40`, ["2026-12-14 Hour 8:00", "2026-12-13 Hour 8:00"])
   stdout = "Name,Week,Shifts,Hours,Limit\nA,2026-12-14,1,1,40\nA,2027-01-11,1,1,40\n"
   why = "its date must be from 28 days before 2027-01-11 to 2027-01-11"
   rows = mornings([11], 1)
   with_tool(() => {
-    expect run_team(rows, hour, person + promised_hours(["2026-12-14"]) + "}", "--csv hours")
-      == CommandResult { stdout }
-    expect run_team(rows, hour, person + promised_hours(["2026-12-14", "2026-12-13"]) + "}")
-      == refusal(`team: "people[0].promised[1]": ` + why)
+    expect run_team(rows, hour, in_range, "--csv hours") == CommandResult { stdout }
+    expect run_team(rows, hour, too_early) == refusal(`team: "people[0].promised[1]": ` + why)
   })
 }
 
@@ -881,7 +850,7 @@ test "an option that's given twice is refused, however it's written" with scenar
 test "a time that's too long or too late is refused with its limit" with scenarios {
   rows = mornings([11], 1)
   too_long = `{"name": "Hour", "length": "24:30", "starts": ["8:00-9:00"]}`
-  person = `{"name": "A", "max_hours": 40, ` + promised([(11, "Hour", "32:30")]) + "}"
+  person = person_json("A", `"max_hours": 40`, ["11 Hour 32:30"])
   with_tool(() => {
     expect run_team(rows, too_long, person)
       == refusal(`shifts: "shifts[0].length": must be at most 24:00`)

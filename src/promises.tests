@@ -1,6 +1,6 @@
 import random
 import ./queue { Traffic }
-import ./samples { monday, policy_with, team_json }
+import ./samples { monday, person_json, policy_with, team_json }
 import ./sketches { any_line }
 
 const traffic = Traffic { calls: 1.0, handle_seconds: 240.0, patience_seconds: 90.0 }
@@ -11,25 +11,14 @@ const kinds = `
   {"name": "Never", "length": "1:00", "starts": ["0:00"], "max_per_day": 0}
   `
 
-// Writes a person in JSON. A promise is given as in "11 Day 8:00", on that day of January 2027.
-fn person(limits: Str, promised: [Str]) -> Text {
-  entries = promised.map(promise => {
-    [day, shift, start] = promise.words().list() else panic("a promise has three words")
-    `{"date": "2027-01-` + "{day}\", \"shift\": \"{shift}\", \"start\": \"{start}\"}"
-  })
-
-  limits + `, "promised": [` + entries.join(", ") + "]"
-}
-
 const any_hours = `"max_hours": 168`
 
 // The forecast has rows on just Monday the 11th and Wednesday the 20th. The team has 11 hours of
 // rest, and at most 3 days in a row.
 fn complaint(people: [Text]) -> Text {
   shifts = policy_with(kinds).shifts
-  named = List.filled_by(people.size, i => `{"name": "P` + "{i}\", {people[i]}}").join(", ")
   rows = [0, 9].map(day => HalfHour { start: monday("12:00") + day * clock.day, traffic })
-  staff = team.parse(team_json(named, in_a_row: 3), shifts)
+  staff = team.parse(team_json(people.join(", "), in_a_row: 3), shifts)
   check(staff, shifts, rows) catch e { return "{e}" }
   "accepted"
 }
@@ -37,7 +26,7 @@ fn complaint(people: [Text]) -> Text {
 test "a promise may be from 28 days before the forecast to its last date, with or without rows" {
   day = each(-31..=11)
   date = clock.date_of(monday("0:00") + day * clock.day)
-  expect complaint([person(any_hours, ["11 Day 8:00"]).replace("2027-01-11", "{date}")])
+  expect complaint([person_json("A", any_hours, ["{date} Day 8:00"])])
     == if -28 <= day <= 9 {
       "accepted"
     } else {
@@ -55,18 +44,20 @@ test "a promise that the policy doesn't permit is refused" {
     ("12 Never 0:00", "that shift would be promised more than its max_per_day on that date"),
   )
 
-  expect complaint([person(any_hours, []), person(any_hours, ["20 Day 9:30", promise])])
-    == `"people[1].promised[1]": ` + why
+  people = [person_json("A", any_hours, []), person_json("B", any_hours, ["20 Day 9:30", promise])]
+  expect complaint(people) == `"people[1].promised[1]": ` + why
 }
 
 test "everyone's promises count toward a shift's limit for a date" {
-  two = [person(any_hours, ["11 Day 8:00"]), person(any_hours, ["11 Day 9:00"])]
-  expect complaint(
-    two + [person(any_hours, ["12 Day 8:00"]), person(any_hours, ["11 Night 23:00"])]
-  ) == "accepted"
-  expect complaint(two + [person(any_hours, ["12 Day 8:00", "11 Day 8:30"])])
+  two = [person_json("A", any_hours, ["11 Day 8:00"]), person_json("B", any_hours, ["11 Day 9:00"])]
+  others: List<Text> = [
+    person_json("C", any_hours, ["12 Day 8:00"]),
+    person_json("D", any_hours, ["11 Night 23:00"]),
+  ]
+  expect complaint(two + others) == "accepted"
+  expect complaint(two + [person_json("C", any_hours, ["12 Day 8:00", "11 Day 8:30"])])
     == `"people[2].promised[1]": that shift would be promised more than its max_per_day on that date`
-  expect complaint(List.filled(3, person(any_hours, ["04 Day 8:00"])))
+  expect complaint(["A", "B", "C"].map(name => person_json(name, any_hours, ["04 Day 8:00"])))
     == `"people[2].promised[0]": that shift would be promised more than its max_per_day on that date`
 }
 
@@ -93,9 +84,9 @@ test "the first promise in the file that takes its person past a limit is pointe
 
   for (limits, promised, limit) in cases {
     last = promised.size - 1
-    expect complaint([person(limits, promised[..last])]) == "accepted"
+    expect complaint([person_json("A", limits, promised[..last])]) == "accepted"
     for later in ["20 Day 8:00", "21 Day 8:00"] {
-      expect complaint([person(limits, promised + [later])])
+      expect complaint([person_json("A", limits, promised + [later])])
         == "\"people[0].promised[{last}]\": {limit.when_broken}"
     }
   }

@@ -31,6 +31,22 @@ pub fn team_json(people: Str, rest: Str = "11:00", in_a_row: Int = 5) -> Text {
     """
 }
 
+// Writes a person, with their `limits` in JSON and these promises. A promise is given as in
+// "2026-12-14 Day 8:00", or as in "11 Day 8:00" for a day of January 2027.
+pub fn person_json(name: Str, limits: Str, promised: [Str]) -> Text {
+  entries = promised.map(promise => {
+    [day, shift, start] = promise.words().list() else panic("a promise has three words")
+    date: Text = if day.contains("-") { day } else { "2027-01-{day}" }
+    """
+      \{"date": "{date}", "shift": "{shift}", "start": "{start}"}
+      """
+  })
+
+  """
+    \{"name": "{name}", {limits}, "promised": [{entries.join(", ")}]}
+    """
+}
+
 // Returns the usual policy with these shifts, which are in JSON.
 pub fn policy_with(shifts: Str) -> Policy {
   policy.parse(policy_json(shifts)) catch e { panic("a sample isn't valid: {e}") }
