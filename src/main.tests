@@ -3,7 +3,8 @@ import server/scenarios { CommandResult, run_command, start_command, write_file 
 import ./clock
 import ./samples { person_json, policy_json, shift_named, team_json }
 
-const calls = """
+// These need 15, 0 and 3 agents.
+pub const sample_forecast = """
   date,time,calls
   2027-01-11,8:00,100
   2027-01-11,8:30,0
@@ -11,17 +12,60 @@ const calls = """
   """
 
 // A shift for those three half hours, with one break.
-fn early_with_break(name: Str = "Early", max_per_day: Int = 20, after: Str = "0:30-1:00") -> Text {
+pub fn early_with_break(
+  name: Str = "Early",
+  max_per_day: Int = 20,
+  after: Str = "0:30-1:00",
+) -> Text {
   """
     \{"name": "{name}", "length": "1:30", "starts": ["8:00"], "max_per_day": {max_per_day},
      "breaks": [\{"minutes": 15, "after": "{after}"}]}
     """
 }
 
-const shifts: Text = policy_json(early_with_break())
+pub const sample_policy: Text = policy_json(early_with_break())
 
-fn with_tool(scene: fn()) {
-  scenarios.run(main, autostart: false, files: [("calls", calls), ("shifts", shifts)], scene)
+// Two shifts that last an hour. Early starts at 8:00, and Hour at any time from 8:00 to 9:00.
+pub const early: Text = shift_named("Early")
+pub const hour = `{"name": "Hour", "length": "1:00", "starts": ["8:00-9:00"]}`
+
+// Gives both half hours from 8:00 these calls, on each of these days of January 2027.
+pub fn mornings(days: [Int], each_calls: Int) -> Text {
+  days.map(day => "2027-01-{day},08:00,{each_calls}\n2027-01-{day},08:30,{each_calls}").join("\n")
+}
+
+// Runs a scene, in which the file `calls` has the sample forecast, and `shifts` the sample policy.
+pub fn with_tool(scene: fn()) {
+  scenarios.run(
+    main,
+    autostart: false,
+    files: [("calls", sample_forecast), ("shifts", sample_policy)],
+    scene,
+  )
+}
+
+// Replaces those two files, and runs the command on them.
+pub fn run_on(forecast: Str, rules: Str, options: Str = "") -> CommandResult {
+  write_file("calls", forecast)
+  write_file("shifts", rules)
+  run_command("calls shifts {options}".trim())
+}
+
+// Runs with the usual policy and team. `rows` are the forecast's, and `kinds` and `people` are in
+// JSON.
+pub fn run_team(
+  rows: Str,
+  kinds: Str,
+  people: Str,
+  options: Str = "",
+  in_a_row: Int = 5,
+) -> CommandResult {
+  write_file("team", team_json(people, in_a_row: in_a_row))
+  run_on("date,time,calls\n{rows}\n", policy_json(kinds), "--team team {options}")
+}
+
+pub fn refusal(message: Str) -> CommandResult {
+  CommandResult { exit_code: 2, stderr: "staffing: {message}\n" }
 }
 
 test "it prints the roster and the predicted waits" with scenarios {
@@ -101,14 +145,10 @@ test "with CSV, short half hours are still listed, on standard error" with scena
   })
 }
 
-fn refusal(message: Str) -> CommandResult {
-  CommandResult { exit_code: 2, stderr: "staffing: {message}\n" }
-}
-
 test "a mistake names its file, and nothing is planned" with scenarios {
   with_tool(() => {
     expect run_command("x shifts") == refusal("x: no such file or folder")
-    write_file("bad", calls.replace("8:30", "8:00"))
+    write_file("bad", sample_forecast.replace("8:30", "8:00"))
     expect run_command("bad shifts") == refusal("bad: 2027-01-11 08:00 is listed twice")
     write_file("bad", policy_json(early_with_break(), handle_seconds: 0))
     expect run_command("calls bad") == refusal(`bad: "handle_seconds": must be from 1 to 86400`)
@@ -118,12 +158,6 @@ test "a mistake names its file, and nothing is planned" with scenarios {
 
 const weekday_mornings =
   `{"days": ["mon", "tue", "wed", "thu", "fri"], "from": "8:00", "until": "9:00"}`
-
-fn run_on(forecast: Str, rules: Str, options: Str = "") -> CommandResult {
-  write_file("calls", forecast)
-  write_file("shifts", rules)
-  run_command("calls shifts {options}".trim())
-}
 
 test "a forecast that doesn't match the opening hours is refused" with scenarios {
   (rows, message) = each(
@@ -297,7 +331,10 @@ test "a damaged file gives a whole report or a refusal, and never a crash" (
   is_in_policy: Bool,
 ) with scenarios {
   with_tool(() => {
-    write_file("bad", damaged(if is_in_policy { shifts } else { calls }, position, new_byte))
+    write_file(
+      "bad",
+      damaged(if is_in_policy { sample_policy } else { sample_forecast }, position, new_byte),
+    )
     outcome = run_command(if is_in_policy { "calls bad" } else { "bad shifts" })
     if outcome.exit_code == 2 {
       expect outcome.stdout == "" and outcome.stderr.starts_with("staffing: bad: ")
@@ -305,199 +342,6 @@ test "a damaged file gives a whole report or a refusal, and never a crash" (
       expect outcome.exit_code == if outcome.stdout.contains("hours: none") { 0 } else { 1 }
       expect outcome.stdout.ends_with(" short.\n") and outcome.stderr == ""
     }
-  })
-}
-
-// Runs with the usual policy and team. `rows` are the forecast's, and `kinds` and `people` are in
-// JSON.
-fn run_team(
-  rows: Str,
-  kinds: Str,
-  people: Str,
-  options: Str = "",
-  in_a_row: Int = 5,
-) -> CommandResult {
-  write_file("team", team_json(people, in_a_row: in_a_row))
-  run_on("date,time,calls\n{rows}\n", policy_json(kinds), "--team team {options}")
-}
-
-const early: Text = shift_named("Early")
-
-// Gives both half hours from 8:00 these calls, on each of these days of January 2027.
-fn mornings(days: [Int], each_calls: Int) -> Text {
-  days.map(day => "2027-01-{day},08:00,{each_calls}\n2027-01-{day},08:30,{each_calls}").join("\n")
-}
-
-test "with a team, the roster is followed by who works it, and their hours" with scenarios {
-  rows = mornings([11, 12], 1) + "\n2027-01-11,09:00,1\n2027-01-12,09:00,1"
-  kinds = `
-    {"name": "Long", "length": "1:30", "starts": ["8:00"], "breaks": [{"minutes": 15, "after": "0:30"}]},
-    {"name": "Short", "length": "0:30", "starts": ["8:30"]}
-    `
-  people = `
-    {"name": "B", "max_hours": 37.5, "shifts": ["Long"]},
-    {"name": "A", "max_hours": 20, "shifts": ["Short"], "away": ["2027-01-12"]},
-    {"name": "C", "max_hours": 8, "days": ["sat"]}
-    `
-  stdout = """
-    Target: 80% of calls answered within 20 seconds
-
-    Roster
-    Date        Start  End    Shift  Agents  Breaks
-    2027-01-11  08:00  09:30  Long        1  08:30-08:45
-    2027-01-11  08:30  09:00  Short       1
-    2027-01-12  08:00  09:30  Long        1  08:30-08:45
-
-    People
-    Name  Date        Start  End    Shift  Breaks
-    B     2027-01-11  08:00  09:30  Long   08:30-08:45
-    B     2027-01-12  08:00  09:30  Long   08:30-08:45
-    A     2027-01-11  08:30  09:00  Short
-
-    Hours
-    Name  Week        Shifts  Hours  Limit
-    B     2027-01-11       2      3   37.5
-    A     2027-01-11       1    0.5     20
-    C     2027-01-11       0      0      8
-
-    Predicted waits
-    Date        Time   Calls  Needed  Cover  In time %  Give up %  Wait s
-    2027-01-11  08:00    1.0       1      1      88.69       8.89     2.4
-    2027-01-11  08:30    1.0       1      1      88.69       8.89     2.4
-    2027-01-11  09:00    1.0       1      1      88.69       8.89     2.4
-    2027-01-12  08:00    1.0       1      1      88.69       8.89     2.4
-    2027-01-12  08:30    1.0       1      0       0.00     100.00
-    2027-01-12  09:00    1.0       1      1      88.69       8.89     2.4
-
-    Short half hours
-    Date        Time   Needed  Cover  Short
-    2027-01-12  08:30       1      0      1
-
-    Shifts: 3. Agent hours: 3.5 rostered, 3 needed, 0.5 short.
-
-    """
-  with_tool(() => {
-    expect run_team(rows, kinds, people) == CommandResult { exit_code: 1, stdout }
-  })
-}
-
-test "a team's tables are there even when nobody works" with scenarios {
-  person = `{"name": "A", "max_hours": 0.5}`
-  rows = mornings([11], 1)
-  with_tool(() => {
-    expect run_team(rows, early, person).stdout
-      .contains("\nRoster: none\n\nPeople: none\n\nHours: none\n\nPredicted")
-    expect run_team(rows, early, person, "--csv people").stdout
-      == "Name,Date,Start,End,Shift,Breaks\n"
-    expect run_team(rows, early, person, "--csv hours").stdout == "Name,Week,Shifts,Hours,Limit\n"
-  })
-}
-
-test "everyone has a row for each week in which anyone starts a shift" with scenarios {
-  rows = "2027-01-25,08:00,1\n2027-01-11,00:00,1\n2027-01-18,08:00,0\n0000-01-01,08:00,1"
-  kinds = early + `, {"name": "Night", "length": "2:30", "starts": ["23:00"]}`
-  people = `{"name": "A", "max_hours": 3, "days": ["mon"]}, {"name": "B", "max_hours": 9.5, "days": ["sat", "sun"]}`
-  with_tool(() => {
-    expect run_team(rows, kinds, people, "--csv hours").stdout.replace(`"`, "").replace("'", "")
-      == """
-        Name,Week,Shifts,Hours,Limit
-        A,-0001-12-27,0,0,3
-        A,2027-01-04,0,0,3
-        A,2027-01-25,1,1,3
-        B,-0001-12-27,1,1,9.5
-        B,2027-01-04,1,2.5,9.5
-        B,2027-01-25,0,0,9.5
-
-        """
-  })
-}
-
-test "a start is moved so that its person can rest" with scenarios {
-  rows = "2027-01-11,22:00,1\n2027-01-11,22:30,1\n2027-01-12,09:30,1\n2027-01-12,10:00,1"
-  kinds = `
-    {"name": "Late", "length": "1:00", "starts": ["22:00"]},
-    {"name": "Early", "length": "1:00", "starts": ["9:30-10:00"]}
-    `
-  with_tool(() => {
-    outcome = run_team(rows, kinds, `{"name": "A", "max_hours": 40}`, "--csv roster")
-    expect outcome.exit_code == 1 and outcome.stdout == """
-      Date,Start,End,Shift,Agents,Breaks
-      2027-01-11,22:00,23:00,Late,1,
-      2027-01-12,10:00,11:00,Early,1,
-
-      """
-  })
-}
-
-test "a shift may end at the midnight that begins a date away" with scenarios {
-  rows = "2027-01-11,23:00,4\n2027-01-11,23:30,4\n2027-01-12,00:00,1\n2027-01-12,00:30,1"
-  kinds = `
-    {"name": "Night", "length": "2:00", "starts": ["23:00"]},
-    {"name": "Evening", "length": "1:00", "starts": ["23:00"]}
-    `
-  people = `{"name": "A", "max_hours": 40, "away": ["2027-01-12"]}, {"name": "B", "max_hours": 40}`
-  stdout = """
-    Name,Date,Start,End,Shift,Breaks
-    A,2027-01-11,23:00,00:00,Evening,
-    B,2027-01-11,23:00,01:00,Night,
-
-    """
-  with_tool(() => {
-    expect run_team(rows, kinds, people, "--csv people") == CommandResult { stdout }
-  })
-}
-
-test "work is shared by people's limits" with scenarios {
-  people = `{"name": "A", "max_hours": 20}, {"name": "B", "max_hours": 10}`
-  stdout = "Name,Week,Shifts,Hours,Limit\nA,2027-01-11,2,2,20\nB,2027-01-11,1,1,10\n"
-  with_tool(() => {
-    expect run_team(mornings([11, 12, 13], 1), early, people, "--csv hours")
-      == CommandResult { stdout }
-  })
-}
-
-test "a week's hours go where they help most, and start again on Monday" with scenarios {
-  rows = "2027-01-16,08:00,1\n2027-01-16,08:30,0\n" + mornings([17, 18], 1)
-  with_tool(() => {
-    outcome = run_team(rows, early, `{"name": "A", "max_hours": 1.5}`, "--csv people")
-    expect outcome.exit_code == 1 and outcome.stdout == """
-      Name,Date,Start,End,Shift,Breaks
-      A,2027-01-17,08:00,09:00,Early,
-      A,2027-01-18,08:00,09:00,Early,
-
-      """
-  })
-}
-
-test "the day off that ends a run of days is the quietest" with scenarios {
-  rows = mornings([16, 17, 19], 1) + "\n2027-01-18,08:00,1\n2027-01-18,08:30,0"
-  with_tool(() => {
-    outcome = run_team(rows, early, `{"name": "A", "max_hours": 40}`, "--csv waits", in_a_row: 2)
-    expect outcome.exit_code == 1 and outcome.stdout == """
-      Date,Time,Calls,Needed,Cover,In time %,Give up %,Wait s
-      2027-01-16,08:00,1.0,1,1,88.69,8.89,2.4
-      2027-01-16,08:30,1.0,1,1,88.69,8.89,2.4
-      2027-01-17,08:00,1.0,1,1,88.69,8.89,2.4
-      2027-01-17,08:30,1.0,1,1,88.69,8.89,2.4
-      2027-01-18,08:00,1.0,1,0,0.00,100.00,
-      2027-01-18,08:30,0.0,0,0,,,
-      2027-01-19,08:00,1.0,1,1,88.69,8.89,2.4
-      2027-01-19,08:30,1.0,1,1,88.69,8.89,2.4
-
-      """
-  })
-}
-
-test "a team's shortage is spread over the days" with scenarios {
-  people = `{"name": "A", "max_hours": 1}, {"name": "B", "max_hours": 1, "days": ["mon"]}`
-  with_tool(() => {
-    outcome = run_team(mornings([11, 12], 4), early, people, "--csv people")
-    expect outcome.exit_code == 1 and outcome.stdout == """
-      Name,Date,Start,End,Shift,Breaks
-      A,2027-01-12,08:00,09:00,Early,
-      B,2027-01-11,08:00,09:00,Early,
-
-      """
   })
 }
 
@@ -541,8 +385,6 @@ test "a damaged team gives a whole report or a refusal, and never a crash" (
     }
   })
 }
-
-const hour = `{"name": "Hour", "length": "1:00", "starts": ["8:00-9:00"]}`
 
 test "a mistake in a promise names its file and its entry" with scenarios {
   too_late = `{"name": "A", "max_hours": 40}, `
