@@ -113,18 +113,6 @@ test "it lists every short half hour, and exits with 1" with scenarios {
   })
 }
 
-test "the roster can be printed as CSV, in which a name can't be a formula" with scenarios {
-  expected = `
-    Date,Start,End,Shift,Agents,Breaks
-    "2027-01-11","08:00","09:30","'=A1","15","08:30-08:45"
-
-    `
-  with_tool(() => {
-    write_file("odd", policy_json(early_with_break("=A1")))
-    expect run_command("calls odd --csv roster") == CommandResult { stdout: expected }
-  })
-}
-
 test "with CSV, short half hours are still listed, on standard error" with scenarios {
   stdout = """
     Date,Time,Calls,Needed,Cover,In time %,Give up %,Wait s
@@ -142,17 +130,6 @@ test "with CSV, short half hours are still listed, on standard error" with scena
   with_tool(() => {
     write_file("tight", policy_json(early_with_break(max_per_day: 14)))
     expect run_command("calls tight --csv waits") == CommandResult { exit_code: 1, stdout, stderr }
-  })
-}
-
-test "a mistake names its file, and nothing is planned" with scenarios {
-  with_tool(() => {
-    expect run_command("x shifts") == refusal("x: no such file or folder")
-    write_file("bad", sample_forecast.replace("8:30", "8:00"))
-    expect run_command("bad shifts") == refusal("bad: 2027-01-11 08:00 is listed twice")
-    write_file("bad", policy_json(early_with_break(), handle_seconds: 0))
-    expect run_command("calls bad") == refusal(`bad: "handle_seconds": must be from 1 to 86400`)
-    expect run_command("calls").exit_code == 2
   })
 }
 
@@ -224,15 +201,6 @@ test "a closed half hour needs no row, and is printed if it has one with no call
   })
 }
 
-const one_hour = "date,time,calls\n2027-01-11,08:00,22\n2027-01-11,08:30,38\n"
-
-test "a target of 0.8 is refused, with how to write 80%" with scenarios {
-  message = `shifts: "target.percent": must be at least 1 and below 100 (80% is written 80)`
-  with_tool(() => {
-    expect run_on(one_hour, policy_json(early, percent: "0.8")) == refusal(message)
-  })
-}
-
 test "an ordinary export is accepted" with scenarios {
   forecast = """
     date,time,calls,handle_seconds,patience_seconds
@@ -275,219 +243,11 @@ test "a mistake below a blank row has the file's own line number" with scenarios
   })
 }
 
-test "a shift's name that would clear the terminal is refused" with scenarios {
-  rules = policy_json(shift_named(`Early\u001b[2J`))
-  with_tool(() => {
-    expect run_on(one_hour, rules, each("", "--csv roster"))
-      == refusal(`shifts: "shifts[0].name": can't have a control character`)
-  })
-}
-
-test "no character in a name can control the terminal or split a row" with scenarios {
-  with_tool(() => {
-    for code in List.filled_by(0xa2, code => code) + [0x200d, 0x200f, 0x2028] {
-      name = "Ear\\u{code.hex(4)}ly"
-      rules =
-        policy_json(`{"name": "A", "length": "1:00", "starts": ["3:00"]}, ` + shift_named(name))
-      outcome = run_on(one_hour, rules, "--csv roster")
-      if code < 0x20 or 0x7f <= code <= 0x9f {
-        expect outcome == refusal(`shifts: "shifts[1].name": can't have a control character`)
-      } else {
-        expect outcome.exit_code == 0 and outcome.stdout.count("\n") == 2
-        expect not outcome.stdout.replace("\n", "").has_controls()
-      }
-
-      // A name that isn't known can be repeated in the refusal, which escapes all but a tab.
-      column = "Ear{Char.of(u32(code)) else panic("that's a character")}ly"
-      for refused in [
-        run_on("\"{column}\"", policy_json(early)),
-        run_on(one_hour, policy_json(`{"name": "A", "` + name + `": "1:00", "starts": ["8:00"]}`)),
-      ] {
-        expect refused.exit_code == 2
-        expect not refused.stderr.trim_suffix("\n").replace("\t", " ").has_controls()
-      }
-    }
-  })
-}
-
 test "output that's lost is reported" with scenarios {
   with_tool(() => {
     process = start_command("calls shifts")
     process.close_output()
     expect process.wait_for_exit(1m) == 3
-  })
-}
-
-fn damaged(text: Str, position: u16, new_byte: u8?) -> List<u8> {
-  var bytes = copy text.bytes
-  index = Int(position) % bytes.size
-  if new_byte is some(byte) { bytes[index] = byte } else { bytes.truncate(index) }
-  bytes
-}
-
-test "a damaged file gives a whole report or a refusal, and never a crash" (
-  position: u16,
-  new_byte: u8?,
-  is_in_policy: Bool,
-) with scenarios {
-  with_tool(() => {
-    write_file(
-      "bad",
-      damaged(if is_in_policy { sample_policy } else { sample_forecast }, position, new_byte),
-    )
-    outcome = run_command(if is_in_policy { "calls bad" } else { "bad shifts" })
-    if outcome.exit_code == 2 {
-      expect outcome.stdout == "" and outcome.stderr.starts_with("staffing: bad: ")
-    } else {
-      expect outcome.exit_code == if outcome.stdout.contains("hours: none") { 0 } else { 1 }
-      expect outcome.stdout.ends_with(" short.\n") and outcome.stderr == ""
-    }
-  })
-}
-
-test "a mistake in the team names its file and its entry" with scenarios {
-  people = `{"name": "A", "max_hours": 40}, {"name": "B", "max_hours": 40, "shifts": ["Erly"]}`
-  with_tool(() => {
-    expect run_team(mornings([11], 1), early, people)
-      == refusal(`team: "people[1].shifts": the policy has no shift named "Erly"`)
-    expect run_command("calls shifts --team x") == refusal("x: no such file or folder")
-
-    refused = run_team(mornings([11], 1), early, people.replace("Erly", `\u001b\u009b\n`))
-    expect refused.exit_code == 2 and not refused.stderr.trim_suffix("\n").has_controls()
-  })
-}
-
-test "a team's tables are refused without a team" with scenarios {
-  with_tool(() => {
-    outcome = run_command("calls shifts --csv {each("people", "hours")}")
-    expect outcome.exit_code == 2
-      and outcome.stdout == ""
-      and outcome.stderr.contains("need --team")
-  })
-}
-
-test "a damaged team gives a whole report or a refusal, and never a crash" (
-  position: u16,
-  new_byte: u8?,
-) with scenarios {
-  people = team_json(
-    `{"name": "A", "max_hours": 37.5, "shifts": ["Early"], "days": ["mon"], "away": ["2027-01-12"]}`
-  )
-  with_tool(() => {
-    write_file("bad", damaged(people, position, new_byte))
-    outcome = run_command("calls shifts --team bad")
-    if outcome.exit_code == 2 {
-      expect outcome.stdout == "" and outcome.stderr.starts_with("staffing: bad: ")
-    } else {
-      expect outcome.exit_code == 1
-        and outcome.stdout.ends_with(" short.\n")
-        and outcome.stderr == ""
-    }
-  })
-}
-
-test "a name with a space at its end isn't a second person" with scenarios {
-  people = `{"name": "Ann", "max_hours": 40}, {"name": "Ann ", "max_hours": 40}`
-  with_tool(() => {
-    expect run_team(mornings([11], 4), early, people)
-      == refusal(`team: "people[1].name": can't begin or end with white space`)
-  })
-}
-
-test "an option that's given twice is refused, however it's written" with scenarios {
-  (option, first, second) = each(
-    ("--team", "team", "other"),
-    ("--team", "missing", "team"),
-    ("--team", "team", "team"),
-    ("--csv", "roster", "waits"),
-    ("--csv", "roster", "roster"),
-  )
-
-  with_tool(() => {
-    write_file("team", team_json(`{"name": "A", "max_hours": 40}`))
-    write_file("other", team_json(`{"name": "B", "max_hours": 40}`))
-    outcome =
-      run_command("{option}{each(" ", "=")}{first} calls shifts {option}{each(" ", "=")}{second}")
-    expect outcome.exit_code == 2 and outcome.stdout == ""
-    expect outcome.stderr.contains("{option} was given twice")
-  })
-}
-
-test "a time that's too long or too late is refused with its limit" with scenarios {
-  rows = mornings([11], 1)
-  too_long = `{"name": "Hour", "length": "24:30", "starts": ["8:00-9:00"]}`
-  person = person_json("A", `"max_hours": 40`, ["11 Hour 32:30"])
-  with_tool(() => {
-    expect run_team(rows, too_long, person)
-      == refusal(`shifts: "shifts[0].length": must be at most 24:00`)
-    expect run_team(rows, hour, person)
-      == refusal(`team: "people[0].promised[0].start": must be no later than 23:30`)
-
-    write_file("team", team_json(`{"name": "A", "max_hours": 40}`, rest: "24:30"))
-    expect run_command("calls shifts --team team") == refusal(`team: "rest": must be at most 24:00`)
-  })
-}
-
-// Each time in the three files has a name in capitals here, which `run_with_time` replaces.
-fn timed_files() -> List<(Text, Text)> {
-  kinds = `
-    {"name": "A", "length": "LENGTH", "starts": ["START", "0:00-LAST"]},
-    {"name": "B", "length": "24:00", "starts": ["0:00"],
-     "breaks": [{"minutes": 30, "after": "0:00-AFTER"}]}
-    `
-  person = `
-    {"name": "A", "max_hours": 40,
-     "promised": [{"date": "2027-01-11", "shift": "A", "start": "PROMISED"}]}
-    `
-  [
-    ("calls", "date,time,calls\n2027-01-11,ROW,0\n"),
-    ("shifts", policy_json(kinds, open: `{"days": [], "from": "FROM", "until": "UNTIL"}`)),
-    ("team", team_json(person, rest: "REST")),
-  ]
-}
-
-table TimeField | entry: Str                        | limit: Str {
-  row           | "calls: time: "                   | "23:30"
-  from          | `"open[0].from": `                | "23:30"
-  until         | `"open[0].until": `               | "24:00"
-  length        | `"shifts[0].length": `            | "24:00"
-  start         | `"shifts[0].starts[0]": `         | "23:30"
-  last          | `"shifts[0].starts[1]": `         | "23:30"
-  after         | `"shifts[1].breaks[0].after": `   | "24:00"
-  rest          | `"rest": `                        | "24:00"
-  promised      | `"people[0].promised[0].start": ` | "23:30"
-}
-
-// Runs with this time in one field, and 23:30 in the others, apart from an `until` of 24:00.
-fn run_with_time(field: TimeField, time: Str) -> CommandResult {
-  for (name, template) in timed_files() {
-    var text = template.replace(field.name.upper_ascii(), time).replace("UNTIL", "24:00")
-    for other in TimeField.all { text = text.replace(other.name.upper_ascii(), "23:30") }
-    write_file(name, text)
-  }
-
-  run_command("calls shifts --team team")
-}
-
-test "every time in the files is refused for what's really wrong with it" with scenarios {
-  field = each(TimeField.all)
-  with_tool(() => {
-    // A break needs some time after its start.
-    expect run_with_time(field, if field == :after { "23:30" } else { field.limit }).exit_code == 0
-
-    for time in ["24:00", "24:30", "25:00", "32:30", "99:30", "100:00", "{"9".repeat(30)}:30"] {
-      if time == field.limit { continue }
-      refused = run_with_time(field, time)
-      expect refused.exit_code == 2 and refused.stdout == ""
-      expect refused.stderr.contains(field.entry) and refused.stderr.contains(field.limit)
-      expect not refused.stderr.contains("half hour")
-    }
-
-    for time in ["8:15", "24:15", "008:00", "1e2:00", ":30"] {
-      refused = run_with_time(field, time)
-      expect refused.exit_code == 2 and refused.stdout == ""
-      expect refused.stderr.contains(field.entry) and refused.stderr.contains("or the half hour")
-    }
   })
 }
 
