@@ -1,6 +1,6 @@
 // Samples and helpers for the tests in end_to_end/, which run the real main on a simulated machine.
-import server/scenarios { CommandResult, run_command, start_command, write_file }
-import ./samples { person_json, policy_json, shift_named, team_json }
+import server/scenarios { CommandResult, run_command, write_file }
+import ./samples { policy_json, shift_named, team_json }
 
 // These need 15, 0 and 3 agents.
 pub const sample_forecast = """

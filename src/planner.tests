@@ -1,7 +1,6 @@
 import random
-import ./clock { Hours, Window }
 import ./policy { Break }
-import ./samples { monday, policy_with }
+import ./samples { half_hours, missing, monday, policy_with, window }
 
 fn needs_from(first: Int, agents: [Size]) -> Map<Int, Size> {
   var needs = Map<Int, Size>()
@@ -11,10 +10,6 @@ fn needs_from(first: Int, agents: [Size]) -> Map<Int, Size> {
 
 fn covers(needs: Map<Int, Size>, duties: [Duty]) -> List<Int> {
   needs.map((start, _) => Int(roster.cover(duties, start)))
-}
-
-fn missing(needs: Map<Int, Size>, duties: [Duty]) -> Int {
-  needs.map((start, need) => max(need - roster.cover(duties, start), 0)).sum()
 }
 
 test "breaks are staggered, so that somebody is always on the phones" {
@@ -48,7 +43,7 @@ test "the first and last days of the calendar can be planned" {
 // Generated lines are open from 22:00 on Monday to 02:00, so their shifts cross midnight.
 type Few = Int where 0 <= it <= 3
 
-data Sketch {
+data NightShift {
   first: Few,
   later: Few,
   extra_slots: Few,
@@ -57,14 +52,10 @@ data Sketch {
   is_monday_only: Bool,
 }
 
-fn window(first_slot: Int, last_slot: Int) -> Window {
-  Window { first: Hours { minutes: 30 * first_slot }, last: Hours { minutes: 30 * last_slot } }
-}
-
-fn Sketch.shift(self, name: Text) -> Shift {
+fn NightShift.shift(self, name: Text) -> Shift {
   Shift {
     name,
-    length: Hours { minutes: 30 * (3 + @extra_slots) },
+    length: half_hours(3 + @extra_slots),
     starts: [window(44 + @first, min(44 + @first + @later, 47)), window(0, @later)],
     days: if @is_monday_only { [:mon] } else { [:mon, :tue] },
     max_per_day: @limit.map(limit => Size(limit)),
@@ -92,10 +83,10 @@ fn conceivable_duties(shifts: [Shift]) -> List<Duty> {
 }
 
 test "a roster is permitted, wastes nobody, and leaves no gap that one more agent could help" (
-  sketches: [Sketch; 2],
+  drawn: [NightShift; 2],
   agents: [u8; 8],
 ) {
-  shifts = [sketches[0].shift("A"), sketches[1].shift("B")]
+  shifts = [drawn[0].shift("A"), drawn[1].shift("B")]
   needs = needs_from(monday("22:00"), agents.map(need => Size(need)))
   duties = propose(needs, shifts)
   expect roster.is_permitted(duties, shifts)
@@ -181,15 +172,15 @@ test "Monday's spare agents free Tuesday's for a busy Wednesday" {
 }
 
 fn any_time_shift(slots: Int, limit: Size) -> Shift {
-  length = Hours { minutes: 30 * slots }
-  Shift { name: "A", length, starts: [window(0, 47)], max_per_day: limit }
+  Shift { name: "A", length: half_hours(slots), starts: [window(0, 47)], max_per_day: limit }
 }
 
 // Returns the need that a permitted roster just covers, so that nobody has to be missing. The
-// roster has a team on each of these starts, which are slots from Monday's midnight.
-fn needs_met_by(shift: Shift, starts: [Int], team: Size) -> Map<Int, Size> {
-  duties =
-    starts.map(start => Pattern { shift: 0, start, breaks: [] }.duty([shift], monday("0:00"), team))
+// roster has a group of agents on each of these starts, which are slots from Monday's midnight.
+fn needs_met_by(shift: Shift, starts: [Int], group_size: Size) -> Map<Int, Size> {
+  duties = starts.map(
+    start => Pattern { shift: 0, start, breaks: [] }.duty([shift], monday("0:00"), group_size)
+  )
   expect roster.is_permitted(duties, [shift])
 
   covered = List.filled_by(8 * 48, slot => roster.cover(duties, monday("0:00") + 30 * slot))
@@ -198,37 +189,37 @@ fn needs_met_by(shift: Shift, starts: [Int], team: Size) -> Map<Int, Size> {
 
 type Waves = Int where 2 <= it <= 6
 type Weekdays = Int where 1 <= it <= 6
-type Team = Int where 1 <= it <= 1000
+type GroupSize = Int where 1 <= it <= 1000
 
 test "a peak is covered from a day with spare agents, however many full days lie between" (
   waves: Waves,
   days_before_peak: Weekdays,
-  team: Team,
+  group_size: GroupSize,
   lead: u8,
   peak: u8,
 ) {
   set_time_limit(120s)
 
-  // Each day's teams work back to back, and the first is Sunday's. That leaves one for the peak.
+  // Each day's groups work back to back, and the first is Sunday's. That leaves one for the peak.
   slots = 48 / waves
-  shift = any_time_shift(slots, waves * team)
+  shift = any_time_shift(slots, waves * group_size)
   var starts = List.filled_by(
     (days_before_peak + 1) * waves,
     i => i / waves * 48 + i % waves * slots - 1 - Int(lead) % slots,
   )
 
   starts.push(days_before_peak * 48 + Int(peak) % 48)
-  needs = needs_met_by(shift, starts, team)
+  needs = needs_met_by(shift, starts, group_size)
   expect missing(needs, propose(needs, [shift])) == 0
 }
 
 test "on 100 weeks that could be covered with nobody to spare, it misses at most 1 in 200" {
   set_time_limit(120s)
   var rng = random.new(u64(each(0..100)))
-  teams = 1 + rng.below(6)
-  team = 1 + rng.below(10)
-  shift = any_time_shift(8 + rng.below(17), teams * team)
-  starts = List.filled_by(7 * teams, i => i / teams * 48 + rng.below(48))
-  needs = needs_met_by(shift, starts, team)
+  groups = 1 + rng.below(6)
+  group_size = 1 + rng.below(10)
+  shift = any_time_shift(8 + rng.below(17), groups * group_size)
+  starts = List.filled_by(7 * groups, i => i / groups * 48 + rng.below(48))
+  needs = needs_met_by(shift, starts, group_size)
   expect 200 * missing(needs, propose(needs, [shift])) <= missing(needs, [])
 }

@@ -1,9 +1,6 @@
 import random
-import ./queue { Traffic }
-import ./samples { monday, person_json, policy_with, team_json }
+import ./samples { monday, one_call, person_json, policy_with, team_json }
 import ./sketches { any_line }
-
-const traffic = Traffic { calls: 1.0, handle_seconds: 240.0, patience_seconds: 90.0 }
 
 const kinds = `
   {"name": "Day", "length": "8:00", "starts": ["8:00-9:30"], "max_per_day": 2},
@@ -17,7 +14,7 @@ const any_hours = `"max_hours": 168`
 // rest, and at most 3 days in a row.
 fn complaint(people: [Text]) -> Text {
   shifts = policy_with(kinds).shifts
-  rows = [0, 9].map(day => HalfHour { start: monday("12:00") + day * clock.day, traffic })
+  rows = [0, 9].map(day => HalfHour { start: monday("12:00") + day * clock.day, traffic: one_call })
   staff = team.parse(team_json(people.join(", "), in_a_row: 3), shifts)
   check(staff, shifts, rows) catch e { return "{e}" }
   "accepted"

@@ -1,8 +1,13 @@
-// Samples for the tests of several modules.
+// Samples and helpers for the tests of several modules.
 import time { Date }
-import ./clock { Hours }
+import ./clock { Hours, Window }
 import ./policy { Policy }
+import ./queue { Traffic }
+import ./roster { Duty }
 import ./team { Team }
+
+// A half hour's traffic, for a test that doesn't depend on it.
+pub const one_call = Traffic { calls: 1.0, handle_seconds: 240.0, patience_seconds: 90.0 }
 
 // Writes a policy's file. Its usual target is 80% in 20 seconds. `shifts` and `open` are the items
 // of those lists, in JSON.
@@ -62,4 +67,15 @@ pub fn team_with(people: Str) -> Team {
 pub fn monday(time: Str) -> Int {
   date = Date.read("2027-01-11") else panic("that's a date")
   clock.midnight(date) + (Hours.read(time) else panic("a sample isn't a time")).minutes
+}
+
+pub fn half_hours(count: Int) -> Hours { Hours { minutes: 30 * count } }
+
+pub fn window(first_slot: Int, last_slot: Int) -> Window {
+  Window { first: half_hours(first_slot), last: half_hours(last_slot) }
+}
+
+// Counts the agent half hours by which a roster falls short of the needs.
+pub fn missing(needs: Map<Int, Size>, duties: [Duty]) -> Int {
+  needs.map((start, need) => max(need - roster.cover(duties, start), 0)).sum()
 }

@@ -1,20 +1,15 @@
 // Small generated lines and teams, for the tests of the search.
 import random
-import ./clock { Hours, Window }
+import ./clock
 import ./forecast { HalfHour }
 import ./patterns { Pattern }
 import ./policy { Break, Shift, Weekday }
-import ./queue { Traffic }
 import ./roster { Span }
-import ./samples { monday }
+import ./samples { half_hours, monday, one_call, window }
 import ./schedule { Schedule, Work }
 import ./team { Person, Promise, Team, WeeklyHours }
 
 pub data Line { needs: Map<Int, Size>, shifts: List<Shift>, team: Team }
-
-fn hours(slots: Int) -> Hours { Hours { minutes: 30 * slots } }
-
-fn window(first: Int, last: Int) -> Window { Window { first: hours(first), last: hours(last) } }
 
 fn one_of(edit rng: random.Rng, choices: [Int]) -> Int { choices[rng.below(choices.size)] }
 
@@ -37,7 +32,7 @@ fn any_shift(edit rng: random.Rng, name: Text) -> Shift {
 
   Shift {
     name,
-    length: hours(length),
+    length: half_hours(length),
     starts: [window(first, first + 1), window(32, 32)],
     days: most_days(edit rng),
     max_per_day: if rng.chance(0.4) { Size(rng.below(3)) } else { none },
@@ -71,7 +66,7 @@ pub fn any_line(seed: u32) -> Line {
     needs,
     shifts: [any_shift(edit rng, "A"), any_shift(edit rng, "B")],
     team: Team {
-      rest: hours(one_of(edit rng, [0, 1, 22, 48])),
+      rest: half_hours(one_of(edit rng, [0, 1, 22, 48])),
       max_days_in_a_row: one_of(edit rng, [1, 2, 5, Int.max_value()]),
       people: List.filled_by(1 + rng.below(4), i => any_person(edit rng, "P{i}", first)),
     },
@@ -80,8 +75,7 @@ pub fn any_line(seed: u32) -> Line {
 
 // Returns a forecast with the line's half hours, for a check that only looks at their dates.
 pub fn Line.rows(self) -> List<HalfHour> {
-  traffic = Traffic { calls: 1.0, handle_seconds: 240.0, patience_seconds: 90.0 }
-  @needs.keys().map(start => HalfHour { start, traffic })
+  @needs.keys().map(start => HalfHour { start, traffic: one_call })
 }
 
 // Lists every start of every shift, with every placing of its breaks.
@@ -129,7 +123,7 @@ pub fn Line.with_any_promise(self, edit rng: random.Rng) -> Line {
   promise = Promise {
     date: clock.date_of(first + day * clock.day),
     shift: shift.name,
-    start: hours(slot % 48),
+    start: half_hours(slot % 48),
   }
 
   var line = copy self

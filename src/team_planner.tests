@@ -2,15 +2,14 @@ import random
 import time { Date }
 import ./promises
 import ./roster
-import ./samples { monday, policy_with, team_with }
+import ./samples { half_hours, monday, policy_with, team_with }
 import ./schedule { Work }
 import ./sketches { Line, any_line, any_promised_line }
 import ./clock { Hours }
 import ./team { Promise }
 
 fn Line.missing(self, schedules: [Schedule]) -> Int {
-  duties = schedule.duties(schedules, @shifts)
-  @needs.map((start, need) => max(need - roster.cover(duties, start), 0)).sum()
+  samples.missing(@needs, schedule.duties(schedules, @shifts))
 }
 
 fn with_work(schedules: [Schedule], person: Int, work: Work) -> List<Schedule> {
@@ -212,7 +211,7 @@ fn tiny_line(edit rng: random.Rng) -> Line {
     shifts: policy_with(kinds).shifts,
     team: Team {
       ..team_with(people.join(",")),
-      rest: Hours { minutes: 30 * (43 + rng.below(4)) },
+      rest: half_hours(43 + rng.below(4)),
       max_days_in_a_row: 1 + rng.below(3),
     },
   }
