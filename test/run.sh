@@ -26,6 +26,11 @@ END
 expect_exit 0 "$PROGRAM" calls.csv policy.json
 expect_text out '08:00  12:00  Early      15'
 
+# A shortage still shows in the exit code when its list can't be written.
+printf 'date,time,calls\n2027-01-11,7:30,100\n' > early.csv
+expect_exit 1 sh -c '"$PROGRAM" early.csv policy.json --csv waits 2> /dev/full'
+expect_text out '2027-01-11,07:30,100.0,15,0'
+
 expect_exit 2 "$PROGRAM" missing policy.json
 expect_text err 'no such file or folder'
 

@@ -59,3 +59,30 @@ test "the roster can be printed as CSV, in which a name can't be a formula" with
     expect run_command("calls odd --csv roster") == CommandResult { stdout: expected }
   })
 }
+
+test "in CSV, a name that begins like a formula gets a ' before it" with scenarios {
+  (person, shift) = each(("-Ann", "@home"), ("+Ann", "=home"), ("@Ann", "-home"), ("=Ann", "+home"))
+  stdout = """
+    Name,Date,Start,End,Shift,Breaks
+    "'{person}","2027-01-11","08:00","09:00","'{shift}",""
+
+    """
+  people = `{"max_hours": 8, "name": "` + person + `"}`
+  with_tool(() => {
+    expect run_team(mornings([11], 1), shift_named(shift), people, "--csv people")
+      == CommandResult { stdout }
+  })
+}
+
+test "in CSV, a name with a comma or a quote is put in quotes" with scenarios {
+  person = `{"name": "Ann \"Jo\" Lee", "max_hours": 8}`
+  stdout = `
+    Name,Date,Start,End,Shift,Breaks
+    "Ann ""Jo"" Lee",2027-01-11,08:00,09:00,"Day, early",
+
+    `
+  with_tool(() => {
+    expect run_team(mornings([11], 1), shift_named("Day, early"), person, "--csv people")
+      == CommandResult { stdout }
+  })
+}

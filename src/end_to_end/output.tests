@@ -69,6 +69,68 @@ test "with CSV, short half hours are still listed, on standard error" with scena
   })
 }
 
+test "a break of 45 minutes leaves two half hours short" with scenarios {
+  forecast = """
+    date,time,calls
+    2027-01-11,08:00,1
+    2027-01-11,08:30,1
+    2027-01-11,09:00,1
+    2027-01-11,09:30,1
+    """
+  shift = `
+    {"name": "Day", "length": "2:00", "starts": ["8:00"], "max_per_day": 1,
+     "breaks": [{"minutes": 45, "after": "0:30"}]}
+    `
+  stdout = """
+    Date,Time,Calls,Needed,Cover,In time %,Give up %,Wait s
+    2027-01-11,08:00,1.0,1,1,88.69,8.89,2.4
+    2027-01-11,08:30,1.0,1,0,0.00,100.00,
+    2027-01-11,09:00,1.0,1,0,0.00,100.00,
+    2027-01-11,09:30,1.0,1,1,88.69,8.89,2.4
+
+    """
+  stderr = """
+    Short half hours
+    Date        Time   Needed  Cover  Short
+    2027-01-11  08:30       1      0      1
+    2027-01-11  09:00       1      0      1
+
+    """
+  with_tool(() => {
+    expect run_on(forecast, policy_json(shift), "--csv waits")
+      == CommandResult { exit_code: 1, stdout, stderr }
+  })
+}
+
+test "a night shift before the forecast is listed on the date that it starts" with scenarios {
+  forecast = "date,time,calls\n2027-01-11,00:00,4\n2027-01-11,00:30,1\n"
+  kinds = `
+    {"name": "Night", "length": "2:00", "starts": ["23:00"], "days": ["sun"], "max_per_day": 1},
+    {"name": "Early", "length": "0:30", "starts": ["0:00"]}
+    `
+  stdout = """
+    Target: 80% of calls answered within 20 seconds
+
+    Roster
+    Date        Start  End    Shift  Agents  Breaks
+    2027-01-10  23:00  01:00  Night       1
+    2027-01-11  00:00  00:30  Early       1
+
+    Predicted waits
+    Date        Time   Calls  Needed  Cover  In time %  Give up %  Wait s
+    2027-01-11  00:00    4.0       2      2      91.74       5.56     2.2
+    2027-01-11  00:30    1.0       1      1      88.69       8.89     2.4
+
+    Short half hours: none
+
+    Shifts: 2. Agent hours: 2.5 rostered, 1.5 needed, 0 short.
+
+    """
+  with_tool(() => {
+    expect run_on(forecast, policy_json(kinds)) == CommandResult { stdout }
+  })
+}
+
 test "output that's lost is reported" with scenarios {
   with_tool(() => {
     process = start_command("calls shifts")

@@ -231,6 +231,26 @@ test "shifts worked earlier in the week count toward the week's hours" with scen
   })
 }
 
+test "rest after a shift before the forecast carries into it" with scenarios {
+  rows = mornings([11], 1) + "\n2027-01-11,09:00,1\n2027-01-11,09:30,1"
+  kinds = `
+    {"name": "Late", "length": "1:00", "starts": ["21:00"]},
+    {"name": "Day", "length": "1:00", "starts": ["8:00", "9:00"]}
+    `
+  people =
+    person_json("Ann", `"max_hours": 40`, ["10 Late 21:00"]) + `, {"name": "Bo", "max_hours": 40}`
+  stdout = """
+    Name,Date,Start,End,Shift,Breaks
+    Ann,2027-01-10,21:00,22:00,Late,
+    Ann,2027-01-11,09:00,10:00,Day,
+    Bo,2027-01-11,08:00,09:00,Day,
+
+    """
+  with_tool(() => {
+    expect run_team(rows, kinds, people, "--csv people") == CommandResult { stdout }
+  })
+}
+
 test "days in a row before the forecast carry into it" with scenarios {
   people = person_json("A", `"max_hours": 40`, ["08 Hour 8:00", "09 Hour 8:00", "10 Hour 8:00"])
     + `, {"name": "B", "max_hours": 1}`
@@ -276,5 +296,15 @@ test "a mistake in a promise names its file and its entry" with scenarios {
 
   with_tool(() => {
     expect run_team(mornings([11], 1), hour, people) == refusal("team: {message}")
+  })
+}
+
+test "a promised night that ends on a date away is refused" with scenarios {
+  kinds = hour + `, {"name": "Night", "length": "2:00", "starts": ["23:00"]}`
+  ann = person_json("Ann", `"max_hours": 40, "away": ["2027-01-11"]`, ["10 Night 23:00"])
+  with_tool(() => {
+    expect run_team(mornings([11], 1), kinds, ann) == refusal(
+      `team: "people[0].promised[0]": some of it falls on a date that the person is away`
+    )
   })
 }

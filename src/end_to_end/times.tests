@@ -6,10 +6,13 @@ import /src/samples { person_json, policy_json, team_json }
 test "a time that's too long or too late is refused with its limit" with scenarios {
   rows = mornings([11], 1)
   too_long = `{"name": "Hour", "length": "24:30", "starts": ["8:00-9:00"]}`
+  too_late = `{"name": "Hour", "length": "1:00", "starts": ["8:00-100:00"]}`
   person = person_json("A", `"max_hours": 40`, ["11 Hour 32:30"])
   with_tool(() => {
     expect run_team(rows, too_long, person)
       == refusal(`shifts: "shifts[0].length": must be at most 24:00`)
+    expect run_team(rows, too_late, person)
+      == refusal(`shifts: "shifts[0].starts[0]": must be no later than 23:30`)
     expect run_team(rows, hour, person)
       == refusal(`team: "people[0].promised[0].start": must be no later than 23:30`)
 
