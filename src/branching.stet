@@ -5,9 +5,11 @@
 // have 1.4 agents on a shift, this tries both at most 1 and at least 2, and goes on like that until
 // every start has whole agents. Only the breaks are then left to rounding.
 import ./day_plan { DayPlan }
+import ./linear_program { Fractions, Problem, Share, at_most, missing_cost, whole }
 import ./patterns { slots_per_day }
 import ./policy { Shift }
-import ./rounding { Fractions, Quota, Share }
+import ./rounding
+import ./simplex { Row }
 
 // With more agents than this in a day, what rounding loses is too small a share to search for.
 const max_agents = 50
@@ -19,6 +21,12 @@ const max_work = 12_000_000
 // Agents that are this near to a whole number count as whole.
 const nearly_whole = 0.01
 
+// Keeping to a quota is worth more than all that one agent could cover.
+const missed_quota_cost = missing_cost * F64(slots_per_day + 1)
+
+// At least or at most this many agents start a shift in the slots up to `last_start`.
+data Quota { shift: Size, last_start: Int, agents: Int, is_least: Bool }
+
 // Replaces the day's shifts if it finds some that cost less. The other days' stay as they are.
 pub fn improve(edit day: DayPlan, shifts: [Shift]) {
   if day.agents.values().sum() > max_agents { return }
@@ -27,19 +35,42 @@ pub fn improve(edit day: DayPlan, shifts: [Shift]) {
 
   var branches: List<List<Quota>> = [[]], work = 0
   while work < max_work and branches.pop() is some(quotas) {
-    var fractions = Fractions.within(empty, shifts, quotas)
-    work += fractions.row_count().pow(3) * shifts.size
-    if not fractions.could_beat(day, shifts) { continue }
+    problem = problem_within(quotas, empty, shifts)
+    work += problem.rows.size.pow(3) * shifts.size
+    var fractions = Fractions(problem, shifts)
+    if not could_beat(fractions, day, shifts) { continue }
 
     if tally_to_split(fractions.shares(), shifts) is some(tally) {
       for quota in tally.quotas() { branches.push(quotas + [quota]) }
     } else {
       var found = copy empty
-      fractions.round(edit found, shifts)
+      rounding.round(edit fractions, edit found, shifts)
       _ = found.improve(shifts)
       if found.cost(shifts) < day.cost(shifts) { day = found }
     }
   }
+}
+
+// Returns the problem of covering what's lacking with just this day's shifts, within the quotas.
+fn problem_within(quotas: [Quota], day: DayPlan, shifts: [Shift]) -> Problem {
+  var problem = Problem(day.lacks())
+  problem.add_shifts(day, shifts, :today)
+  for quota in quotas {
+    problem.limit_starts(quota.shift, quota.last_start, quota.row())
+  }
+
+  problem
+}
+
+fn Quota.row(self) -> Row {
+  if not @is_least { return at_most(@agents) }
+  Row { amount: @agents, cost_under: missed_quota_cost, may_be_over: true }
+}
+
+// Returns false if whole agents can't miss fewer than the day's roster does, or as few in fewer
+// hours. Either would save at least 1, and the half is for rounding errors.
+fn could_beat(fractions: Fractions, day: DayPlan, shifts: [Shift]) -> Bool {
+  fractions.cost() < missing_cost * F64(day.missing()) + F64(day.slots_rostered(shifts)) - 0.5
 }
 
 // The agents who start a shift in the slots up to `last_start`.
@@ -55,7 +86,7 @@ fn Tally.distance_from_whole(self) -> F64 { (@agents - @agents.round()).abs() }
 // Returns two quotas that rule out these agents, and one of which any whole number keeps to. The
 // nearer is last, so that it's tried first.
 fn Tally.quotas(self) -> [Quota; 2] {
-  below = rounding.whole(@agents.floor())
+  below = whole(@agents.floor())
   fewer = Quota { shift: @shift, last_start: @last_start, agents: below, is_least: false }
   more = Quota { ..fewer, agents: below + 1, is_least: true }
   if @agents - F64(below) < 0.5 { [more, fewer] } else { [fewer, more] }
