@@ -3,7 +3,6 @@
 import time { Date }
 import ./clock { half_hour }
 import ./patterns { Pattern, horizon, slots, slots_per_day, slots_touched }
-import ./planner
 import ./policy { Shift, weekday_of }
 import ./schedule { Schedule, Work }
 import ./team { Person, Promise, Team }
@@ -63,7 +62,7 @@ pub type Board {
 // Returns a board with just the promised shifts, which have to have passed promises.check. `needs`
 // has the agents for each half hour, by its start.
 pub fn Board.new(needs: Map<Int, Size>, shifts: [Shift], team: Team) -> Board {
-  useful_dates = planner.start_dates(needs)
+  useful_dates = patterns.start_dates(needs)
   promised_dates = team.people.flat_map(person => person.promised.map(promise => promise.date))
   dates = Set.of(useful_dates + promised_dates).keys().sorted()
 

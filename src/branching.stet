@@ -36,7 +36,7 @@ pub fn improve(edit day: DayPlan, shifts: [Shift]) {
   var branches: List<List<Quota>> = [[]], work = 0
   while work < max_work and branches.pop() is some(quotas) {
     problem = problem_within(quotas, empty, shifts)
-    work += problem.rows.size.pow(3) * shifts.size
+    work += work_to_solve(problem, shifts)
     var fractions = Fractions(problem, shifts)
     if not could_beat(fractions, day, shifts) { continue }
 
@@ -65,6 +65,13 @@ fn problem_within(quotas: [Quota], day: DayPlan, shifts: [Shift]) -> Problem {
 fn Quota.row(self) -> Row {
   if not @is_least { return at_most(@agents) }
   Row { amount: @agents, cost_under: missed_quota_cost, may_be_over: true }
+}
+
+// A rough measure of the time that a problem takes. The simplex method's steps grow in number with
+// the rows, and each step updates a table of rows by rows, which makes the rows cubed. Each step
+// also looks for the best pattern of every shift, so more kinds of shift are given fewer branches.
+fn work_to_solve(problem: Problem, shifts: [Shift]) -> Int {
+  problem.rows.size.pow(3) * shifts.size
 }
 
 // Returns false if whole agents can't miss fewer than the day's roster does, or as few in fewer

@@ -1,5 +1,6 @@
 // The ways to work a shift. The search counts time in slots, which are half hours from the midnight
 // that begins the shift's day.
+import time { Date }
 import ./clock { Hours, Window, half_hour }
 import ./policy { Break, Shift }
 import ./roster { Duty, Span }
@@ -8,6 +9,19 @@ pub const slots_per_day = 48
 
 // No shift is longer than a day, so each ends within this many slots.
 pub const horizon = 2 * slots_per_day
+
+// Returns the dates on which a shift could start and help, in order. It can cover a half hour from
+// that half hour's own date, or from the day before.
+pub fn start_dates(needs: Map<Int, Size>) -> List<Date> {
+  var dates = Set<Date>()
+  for start, _ in needs {
+    date = clock.date_of(start)
+    dates.add(date)
+    if date.plus_days(-1) is some(day_before) { dates.add(day_before) }
+  }
+
+  dates.keys().sorted()
+}
 
 // A shift, by its position in the policy, with the slots in which it and each of its breaks begin.
 pub data Pattern { shift: Size, start: Int, breaks: List<Int> }

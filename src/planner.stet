@@ -20,30 +20,41 @@ type Draft {
 pub fn propose(needs: Map<Int, Size>, shifts: [Shift]) -> List<Duty> {
   var draft = Draft { demand: Map(), handovers: Map(), agents: Map() }
   for start, need in needs { draft.demand[start] = Demand { need, lack: need } }
-  dates = start_dates(needs)
+  dates = patterns.start_dates(needs)
 
+  // Working backward, find what each day needs from the night shifts of the day before.
+  draft.find_handovers(dates, shifts)
+
+  // Working forward, give each day a first roster, which allows for what later days need.
+  draft.fill_days(dates, shifts)
+
+  // Mend what rounding lost, so that the next pass has a good roster to beat.
+  draft.move_agents(dates, shifts)
+
+  // On each small day, look for a better roster that no single move leads to.
+  draft.search_small_days(dates, shifts)
+
+  // A day whose roster was replaced may have left its neighbors with agents to move or drop.
+  draft.move_agents(dates, shifts)
+
+  draft.duties(shifts)
+}
+
+fn Draft.find_handovers(edit self, dates: [Date], shifts: [Shift]) {
   for date in reverse dates {
     yesterday = date.plus_days(-1) else continue
-    next = draft.handover(date.plus_days(1))
-    draft.handovers[date] = rounding.handover(draft.day(yesterday), draft.day(date), shifts, next)
+    next = @handover(date.plus_days(1))
+    @handovers[date] = rounding.handover(@day(yesterday), @day(date), shifts, next)
   }
+}
 
+fn Draft.fill_days(edit self, dates: [Date], shifts: [Shift]) {
   for date in dates {
-    var day = draft.day(date)
-    tomorrow = date.plus_days(1).map(next => draft.day(next))
-    rounding.fill(edit day, shifts, tomorrow, draft.handover(date.plus_days(2)))
-    draft.keep(day)
+    var day = @day(date)
+    tomorrow = date.plus_days(1).map(next => @day(next))
+    rounding.fill(edit day, shifts, tomorrow, @handover(date.plus_days(2)))
+    @keep(day)
   }
-
-  draft.move_agents(dates, shifts)
-  for date in dates {
-    var day = draft.day(date)
-    branching.improve(edit day, shifts)
-    draft.keep(day)
-  }
-
-  draft.move_agents(dates, shifts)
-  draft.duties(shifts)
 }
 
 // A change to one day's night shifts can make another day's worth changing.
@@ -59,16 +70,12 @@ fn Draft.move_agents(edit self, dates: [Date], shifts: [Shift]) {
   }
 }
 
-// A shift can cover a half hour from its own day or from the day before.
-pub fn start_dates(needs: Map<Int, Size>) -> List<Date> {
-  var dates = Set<Date>()
-  for start, _ in needs {
-    date = clock.date_of(start)
-    dates.add(date)
-    if date.plus_days(-1) is some(day_before) { dates.add(day_before) }
+fn Draft.search_small_days(edit self, dates: [Date], shifts: [Shift]) {
+  for date in dates {
+    var day = @day(date)
+    branching.improve(edit day, shifts)
+    @keep(day)
   }
-
-  dates.keys().sorted()
 }
 
 fn Draft.day(self, date: Date) -> DayPlan {
