@@ -4,7 +4,8 @@ import time { Date }
 import ./clock { half_hour }
 import ./patterns { Pattern, horizon, slots, slots_per_day, slots_touched }
 import ./policy { Shift, weekday_of }
-import ./schedule { Schedule, Work }
+import ./roster { Work }
+import ./schedule { Schedule }
 import ./team { Person, Promise, Team }
 
 // A Pattern that's cheap to copy. Bit n of `on_phones` is set unless a break touches its nth slot.
@@ -216,8 +217,7 @@ pub fn Board.schedules(self, shifts: [Shift], team: Team) -> List<Schedule> {
     var works = List<Work>()
     for day, cell in @members[i].stints {
       stint = cell else continue
-      duty = stint.pattern(shifts).duty(shifts, clock.midnight(@days[day].date), 1)
-      works.push(Work { shift: duty.shift, hours: duty.hours, breaks: duty.breaks })
+      works.push(stint.pattern(shifts).work(shifts, clock.midnight(@days[day].date)))
     }
 
     Schedule { person: team.people[i], works }

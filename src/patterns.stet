@@ -3,7 +3,7 @@
 import time { Date }
 import ./clock { Hours, Window, half_hour }
 import ./policy { Break, Shift }
-import ./roster { Duty, Span }
+import ./roster { Span, Work }
 
 pub const slots_per_day = 48
 
@@ -45,7 +45,7 @@ pub fn Pattern.slots_on_phones(self, shifts: [Shift]) -> List<Int> {
   on_phones
 }
 
-pub fn Pattern.duty(self, shifts: [Shift], midnight: Int, agents: Size) -> Duty {
+pub fn Pattern.work(self, shifts: [Shift], midnight: Int) -> Work {
   shift = shifts[@shift]
   span = Span {
     start: midnight + @start * half_hour,
@@ -58,7 +58,7 @@ pub fn Pattern.duty(self, shifts: [Shift], midnight: Int, agents: Size) -> Duty 
     breaks.push(Span { start, end: start + shift.breaks[i].minutes })
   }
 
-  Duty { shift: shift.name, hours: span, breaks, agents }
+  Work { shift: shift.name, hours: span, breaks }
 }
 
 // What it's worth to cover each slot, kept as running totals so that any stretch is a subtraction.

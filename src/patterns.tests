@@ -1,3 +1,4 @@
+import ./roster { Duty }
 import ./samples { monday, policy_with }
 
 fn night_shift() -> List<Shift> {
@@ -24,7 +25,7 @@ fn every_night_pattern() -> List<Pattern> {
 test "a pattern is a permitted duty, which covers just the pattern's slots" {
   shifts = night_shift()
   for pattern in every_night_pattern() {
-    duties = [pattern.duty(shifts, monday("0:00"), 1)]
+    duties = [Duty { work: pattern.work(shifts, monday("0:00")), agents: 1 }]
     covered = List
       .filled_by(horizon, slot => Int(slot))
       .filter(slot => roster.cover(duties, monday("0:00") + 30 * slot) == 1)

@@ -4,8 +4,8 @@ import ./need { Target }
 import ./planner
 import ./policy { Policy }
 import ./queue { Prediction, Traffic }
-import ./roster { Duty, agents_throughout }
-import ./schedule { Schedule, Work, agents_on, people_on }
+import ./roster { Duty, Work, agents_throughout }
+import ./schedule { Schedule, agents_on, people_on }
 import ./team { Team }
 import ./team_planner
 

@@ -104,7 +104,10 @@ fn Draft.duties(self, shifts: [Shift]) -> List<Duty> {
   var duties = List<Duty>()
   for date, agents in @agents {
     for pattern in agents.keys().sorted_by(each => (each.start, each.shift, each.breaks[..])) {
-      duties.push(pattern.duty(shifts, clock.midnight(date), agents[pattern]))
+      duties.push(Duty {
+        work: pattern.work(shifts, clock.midnight(date)),
+        agents: agents[pattern],
+      })
     }
   }
 

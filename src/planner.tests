@@ -1,5 +1,6 @@
 import random
 import ./policy { Break }
+import ./roster { Work }
 import ./samples { half_hours, missing, monday, policy_with, window }
 
 fn needs_from(first: Int, agents: [Size]) -> Map<Int, Size> {
@@ -24,7 +25,7 @@ test "breaks are staggered, so that somebody is always on the phones" {
 test "a night shift from the day before covers the first morning" {
   shifts = policy_with(`{"name": "Night", "length": "8:00", "starts": ["22:00"]}`).shifts
   [duty] = propose(needs_from(monday("0:00"), [2, 3]), shifts) else panic("one duty is enough")
-  expect duty.hours.start == monday("0:00") - 120 and duty.agents == 3
+  expect duty.work.hours.start == monday("0:00") - 120 and duty.agents == 3
 }
 
 test "a shortage is spread out, and doesn't fall on one half hour" {
@@ -74,7 +75,7 @@ fn conceivable_duties(shifts: [Shift]) -> List<Duty> {
     for start in 44..52 {
       for offset in 1..=(if rule.breaks.is_empty() { 1 } else { 4 }) {
         pattern = Pattern { shift, start, breaks: rule.breaks.map(_ => start + offset) }
-        duties.push(pattern.duty(shifts, monday("0:00"), 1))
+        duties.push(Duty { work: pattern.work(shifts, monday("0:00")), agents: 1 })
       }
     }
   }
@@ -90,7 +91,7 @@ test "a roster is permitted, wastes nobody, and leaves no gap that one more agen
   needs = needs_from(monday("22:00"), agents.map(need => Size(need)))
   duties = propose(needs, shifts)
   expect roster.is_permitted(duties, shifts)
-  expect duties.map(duty => duty.hours.start).is_sorted()
+  expect duties.map(duty => duty.work.hours.start).is_sorted()
 
   for i, duty in duties {
     var fewer = copy duties
@@ -105,7 +106,7 @@ test "a roster is permitted, wastes nobody, and leaves no gap that one more agen
 }
 
 fn rostered_slots(duties: [Duty]) -> Int {
-  duties.sum(duty => duty.agents * duty.hours.minutes() / 30)
+  duties.sum(duty => duty.agents * duty.work.hours.minutes() / 30)
 }
 
 test "it finds a roster that no single move leads to" {
@@ -125,16 +126,16 @@ test "a night shift isn't used for what tomorrow's shift does for less" {
     {"name": "Morning", "length": "2:00", "starts": ["6:00"]}
     `
   needs = needs_from(monday("6:00"), [5, 5, 5, 5])
-  expect propose(needs, policy_with(shifts).shifts).map(duty => duty.shift) == ["Morning"]
+  expect propose(needs, policy_with(shifts).shifts).map(duty => duty.work.shift) == ["Morning"]
 }
 
-// Tries every roster that has up to two agents on each of these duties, and returns the least
+// Tries every roster that has up to two agents on each of these choices, and returns the least
 // (missing, rostered) of those that are permitted.
-fn best_possible(needs: Map<Int, Size>, choices: [Duty], shifts: [Shift]) -> (Int, Int) {
+fn best_possible(needs: Map<Int, Size>, choices: [Work], shifts: [Shift]) -> (Int, Int) {
   var best = (missing(needs, []), 0)
   for code in 0..Int(3).pow(choices.size) {
     duties =
-      List.filled_by(choices.size, i => Duty { ..choices[i], agents: code / Int(3).pow(i) % 3 })
+      List.filled_by(choices.size, i => Duty { work: choices[i], agents: code / Int(3).pow(i) % 3 })
     if roster.is_permitted(duties, shifts) {
       best = min(best, (missing(needs, duties), rostered_slots(duties)))
     }
@@ -152,7 +153,7 @@ test "on 243 tiny lines it misses the fewest agents, and takes the fewest hours"
   shifts = policy_with(limited).shifts
   choices = List.filled_by(3, i => Pattern { shift: 0, start: 16 + i, breaks: [17 + i] })
     + [16, 18, 19].map(start => Pattern { shift: 1, start, breaks: [] })
-  possible = choices.map(pattern => pattern.duty(shifts, monday("0:00"), 1))
+  possible = choices.map(pattern => pattern.work(shifts, monday("0:00")))
   for code in 0..243 {
     needs = needs_from(monday("8:00"), List.filled_by(5, i => Size(code / Int(3).pow(i) % 3)))
     duties = propose(needs, shifts)
@@ -178,9 +179,11 @@ fn any_time_shift(slots: Int, limit: Size) -> Shift {
 // Returns the need that a permitted roster just covers, so that nobody has to be missing. The
 // roster has a group of agents on each of these starts, which are slots from Monday's midnight.
 fn needs_met_by(shift: Shift, starts: [Int], group_size: Size) -> Map<Int, Size> {
-  duties = starts.map(
-    start => Pattern { shift: 0, start, breaks: [] }.duty([shift], monday("0:00"), group_size)
-  )
+  duties = starts.map(start => Duty {
+    work: Pattern { shift: 0, start, breaks: [] }.work([shift], monday("0:00")),
+    agents: group_size,
+  })
+
   expect roster.is_permitted(duties, [shift])
 
   covered = List.filled_by(8 * 48, slot => roster.cover(duties, monday("0:00") + 30 * slot))

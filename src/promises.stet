@@ -5,8 +5,8 @@ import time { Date }
 import ./clock { Hours }
 import ./forecast { HalfHour }
 import ./policy { Shift }
-import ./roster { Span }
-import ./schedule { Limit, Schedule, Work }
+import ./roster { Span, Work }
+import ./schedule { Limit, Schedule }
 import ./team { Person, Promise, Team }
 
 // A promise may be this many days before the forecast, so that what's been worked already counts.

@@ -6,7 +6,7 @@ import ./clock
 import ./need
 import ./plan { Plan, Staffing }
 import ./roster { Span }
-import ./schedule { Schedule }
+import ./schedule { Schedule, week_of }
 
 // The first row is the header.
 type Table { rows: List<List<Text>>, alignments: List<Align> }
@@ -87,7 +87,8 @@ fn roster_table(plan: Plan) -> Table {
     ("Breaks", :left),
   ])
   for duty in plan.duties {
-    table.rows.push(date_and_times(duty.hours) + [duty.shift, "{duty.agents}", times(duty.breaks)])
+    work = duty.work
+    table.rows.push(date_and_times(work.hours) + [work.shift, "{duty.agents}", times(work.breaks)])
   }
 
   table
@@ -122,14 +123,15 @@ fn hours_table(schedules: [Schedule]) -> Table {
     ("Limit", :right),
   ])
 
-  weeks =
-    Set.of(schedules.flat_map(schedule => schedule.works.map(work => work.week()))).keys().sorted()
+  weeks = Set.of(schedules.flat_map(schedule => schedule.works.map(work => week_of(work))))
+    .keys()
+    .sorted()
   for schedule in schedules {
     for week in weeks {
       table.rows.push([
         schedule.person.name,
         monday_text(week),
-        "{schedule.works.count(work => work.week() == week)}",
+        "{schedule.works.count(work => week_of(work) == week)}",
         hours(schedule.minutes_in(week)),
         hours(schedule.person.max_hours.minutes),
       ])
@@ -174,7 +176,7 @@ fn waits_table(plan: Plan) -> Table {
 
 fn summary(plan: Plan) -> Text {
   shifts = plan.duties.sum(duty => duty.agents)
-  rostered = plan.duties.sum(duty => duty.agents * duty.hours.minutes())
+  rostered = plan.duties.sum(duty => duty.agents * duty.work.hours.minutes())
   needed = plan.half_hours.sum(half_hour => half_hour.needed * clock.half_hour)
   missing = plan.shortfalls().sum(short => (short.needed - short.cover) * clock.half_hour)
   totals = "{hours(rostered)} rostered, {hours(needed)} needed, {hours(missing)} short"

@@ -4,20 +4,22 @@ fn span(time: Str, minutes: Int) -> Span {
   Span { start: monday(time), end: monday(time) + minutes }
 }
 
-fn early(agents: Size) -> Duty {
-  Duty { shift: "Early", hours: span("8:00", 180), breaks: [span("9:00", 40)], agents }
+fn early() -> Work {
+  Work { shift: "Early", hours: span("8:00", 180), breaks: [span("9:00", 40)] }
 }
 
-fn Duty.moved(self, minutes: Int) -> Duty {
-  Duty {
+fn Work.moved(self, minutes: Int) -> Work {
+  Work {
     ..self,
     hours: Span { start: @hours.start + minutes, end: @hours.end + minutes },
     breaks: @breaks.map(pause => Span { start: pause.start + minutes, end: pause.end + minutes }),
   }
 }
 
+fn Work.staffed(self, agents: Size) -> Duty { Duty { work: self, agents } }
+
 test "a break takes its agents out of every half hour that it touches" {
-  duties = [early(2), early(5).moved(30)]
+  duties = [early().staffed(2), early().moved(30).staffed(5)]
   expect List.filled_by(9, i => Int(cover(duties, monday("7:30") + 30 * i)))
     == [0, 2, 7, 5, 0, 2, 7, 5, 0]
   expect cover([], monday("8:00")) == 0
@@ -32,26 +34,30 @@ fn permits(duties: [Duty]) -> Bool {
 }
 
 test "the limit on a shift is for each day, over all its starts" {
-  expect permits([early(3), early(1).moved(30), early(4).moved(clock.day)])
-  expect not permits([early(3), early(2).moved(30)])
+  expect permits([
+    early().staffed(3),
+    early().moved(30).staffed(1),
+    early().moved(clock.day).staffed(4),
+  ])
+  expect not permits([early().staffed(3), early().moved(30).staffed(2)])
 }
 
 test "a duty that differs from its shift in any way isn't permitted" {
-  expect permits([Duty { ..early(1), breaks: [span("9:30", 40)] }])
-  expect not permits([
-    each(
-      Duty { ..early(1), shift: "Late" },
-      Duty { ..early(1), hours: span("8:00", 210) },
-      Duty { ..early(1), breaks: [] },
-      Duty { ..early(1), breaks: [span("9:00", 30)] },
-      Duty { ..early(1), breaks: [span("8:30", 40)] },
-      Duty { ..early(1), breaks: [span("10:00", 40)] },
-      early(1).moved(-30),
-      early(1).moved(15),
-      early(1).moved(60),
-      early(1).moved(2 * clock.day),
-    ),
-  ])
+  expect permits([Work { ..early(), breaks: [span("9:30", 40)] }.staffed(1)])
+  work = each(
+    Work { ..early(), shift: "Late" },
+    Work { ..early(), hours: span("8:00", 210) },
+    Work { ..early(), breaks: [] },
+    Work { ..early(), breaks: [span("9:00", 30)] },
+    Work { ..early(), breaks: [span("8:30", 40)] },
+    Work { ..early(), breaks: [span("10:00", 40)] },
+    early().moved(-30),
+    early().moved(15),
+    early().moved(60),
+    early().moved(2 * clock.day),
+  )
+
+  expect not permits([work.staffed(1)])
 }
 
 fn permits_on_busy_line(duties: [Duty]) -> Bool {
@@ -67,34 +73,43 @@ fn permits_on_busy_line(duties: [Duty]) -> Bool {
 }
 
 // Each break is given as how long after the start it begins, and its length.
-fn night(agents: Size, breaks: [(Int, Int)] = [(60, 15), (240, 45)]) -> Duty {
+fn night(breaks: [(Int, Int)] = [(60, 15), (240, 45)]) -> Work {
   hours = span("23:00", 480)
   spans = breaks.map(((after, minutes)) => Span {
     start: hours.start + after,
     end: hours.start + after + minutes,
   })
 
-  Duty { shift: "Night", hours, breaks: spans, agents }
+  Work { shift: "Night", hours, breaks: spans }
 }
 
 test "each shift has its own limit, whatever order the duties are in" {
-  extra = Duty { ..early(1000), shift: "Extra", breaks: [] }
-  duties: List<Duty> = [night(1), early(4), extra, early(4).moved(clock.day), night(1).moved(30)]
+  extra = Work { ..early(), shift: "Extra", breaks: [] }.staffed(1000)
+  duties: List<Duty> = [
+    night().staffed(1),
+    early().staffed(4),
+    extra,
+    early().moved(clock.day).staffed(4),
+    night().moved(30).staffed(1),
+  ]
   expect permits_on_busy_line(duties)
   expect not permits_on_busy_line(
-    duties + [each(early(1), night(1), Duty { ..early(1), shift: "Extra" })]
+    duties + [each(early(), night(), Work { ..early(), shift: "Extra" }).staffed(1)]
   )
 }
 
 test "a night shift goes by the day and time of its start, before 1970 too" {
   week = each(0, -3000) * 7 * clock.day
   slots = List.filled_by(7 * 48, slot => slot)
-  expect slots.filter(slot => permits_on_busy_line([night(1).moved(week + 30 * (slot - 46))]))
-    == [40, 46, 47]
+  expect slots.filter(slot => permits_on_busy_line([
+    night().moved(week + 30 * (slot - 46)).staffed(1),
+  ])) == [40, 46, 47]
 }
 
 test "each of several breaks has its own window and length" {
-  expect permits_on_busy_line([night(1, [(each(60, 90, 120), 15), (each(240, 270, 300), 45)])])
+  expect permits_on_busy_line([
+    night([(each(60, 90, 120), 15), (each(240, 270, 300), 45)]).staffed(1),
+  ])
 
   wrong: List<List<(Int, Int)>> = [
     [(60, 15)],
@@ -108,6 +123,6 @@ test "each of several breaks has its own window and length" {
     [(60, 15), (240, 46)],
   ]
   for breaks in wrong {
-    expect not permits_on_busy_line([early(1), night(1, breaks)])
+    expect not permits_on_busy_line([early().staffed(1), night(breaks).staffed(1)])
   }
 }

@@ -2,11 +2,8 @@
 // adds up to. None of this depends on how the shifts were found.
 import ./clock
 import ./policy { Shift, weekday, weekday_of }
-import ./roster { Duty, Span }
+import ./roster { Duty, Work }
 import ./team { Person, Promise, Team }
-
-// One shift, as one person works it.
-pub data Work { shift: Text, hours: Span, breaks: List<Span> }
 
 // A person's shifts, in order of their dates.
 pub data Schedule { person: Person, works: List<Work> }
@@ -53,12 +50,13 @@ pub spec fn keeps_limits(schedule: Schedule, team: Team) -> Bool {
   }
 }
 
-fn Work.day(self) -> Int { @hours.start.floor_div(clock.day) }
+fn start_day(work: Work) -> Int { work.hours.start.floor_div(clock.day) }
 
-pub fn Work.week(self) -> Int {
-  claim result == monday_of(day_of(self)) * 1440 and result.floor_mod(10_080) == 4 * 1440
+// Returns the midnight that begins the week in which a shift counts.
+pub fn week_of(work: Work) -> Int {
+  claim result == monday_of(day_of(work)) * 1440 and result.floor_mod(10_080) == 4 * 1440
 
-  clock.week_of(@hours.start)
+  clock.week_of(work.hours.start)
 }
 
 pub fn Schedule.minutes_in(self, week: Int) -> Int {
@@ -66,13 +64,13 @@ pub fn Schedule.minutes_in(self, week: Int) -> Int {
     result == minutes_from_monday(@works, week.floor_div(1440))
   }
 
-  @works.sum(work => if work.week() == week { work.hours.minutes() } else { 0 })
+  @works.sum(work => if week_of(work) == week { work.hours.minutes() } else { 0 })
 }
 
 fn Schedule.starts_since(self, day: Int, days_before: Int) -> Size {
   claim result == started_lately(@works, day, days_before)
 
-  @works.count(work => 0 <= day - work.day() <= days_before)
+  @works.count(work => 0 <= day - start_day(work) <= days_before)
 }
 
 pub table Limit     | when_broken: Str {
@@ -85,13 +83,13 @@ pub table Limit     | when_broken: Str {
   max_days_in_a_row | "the person would work more than max_days_in_a_row"
 }
 
-fn Work.broken_limit(self, person: Person) -> Limit? {
-  claim (result is none) == suits(self, person)
+fn limit_broken_by(work: Work, person: Person) -> Limit? {
+  claim (result is none) == suits(work, person)
 
-  if person.shifts is some(names) and not names.has(@shift) { return :shifts }
-  if not person.days.has(weekday_of(clock.date_of(@hours.start))) { return :days }
+  if person.shifts is some(names) and not names.has(work.shift) { return :shifts }
+  if not person.days.has(weekday_of(clock.date_of(work.hours.start))) { return :days }
   is_away = person.away.any(date => {
-    clock.midnight(date) < @hours.end and @hours.start < clock.midnight(date) + clock.day
+    clock.midnight(date) < work.hours.end and work.hours.start < clock.midnight(date) + clock.day
   })
 
   if is_away { :away } else { none }
@@ -104,15 +102,15 @@ pub fn Schedule.broken_limit(self, team: Team) -> Limit? {
   // These come first, since a shift that's listed twice is likely to pass the week's hours too.
   for i in 1..@works.size {
     previous = @works[i - 1]
-    if previous.day() >= @works[i].day() { return :one_a_date }
+    if start_day(previous) >= start_day(@works[i]) { return :one_a_date }
     if @works[i].hours.start - previous.hours.end < team.rest.minutes { return :rest }
   }
 
   in_a_row = team.max_days_in_a_row
   for work in @works {
-    if work.broken_limit(@person) is some(limit) { return limit }
-    if @minutes_in(work.week()) > @person.max_hours.minutes { return :max_hours }
-    if @starts_since(work.day(), in_a_row) > in_a_row { return :max_days_in_a_row }
+    if limit_broken_by(work, @person) is some(limit) { return limit }
+    if @minutes_in(week_of(work)) > @person.max_hours.minutes { return :max_hours }
+    if @starts_since(start_day(work), in_a_row) > in_a_row { return :max_days_in_a_row }
   }
 
   none
@@ -172,23 +170,11 @@ pub proof fn promised_date_has_no_other_shift(schedule: Schedule, team: Team, pr
 
 // The agents on the roster who have this shift, with these times and breaks.
 pub spec fn agents_on(duties: [Duty], work: Work) -> Int {
-  duties.sum(
-    duty => if duty.shift == work.shift
-        and duty.hours == work.hours
-        and duty.breaks == work.breaks {
-      duty.agents
-    } else {
-      0
-    }
-  )
+  duties.sum(duty => if duty.work == work { duty.agents } else { 0 })
 }
 
 pub spec fn people_on(schedules: [Schedule], work: Work) -> Int {
   schedules.sum(schedule => schedule.works.count(each => each == work))
-}
-
-fn Work.is_part_of(self, duty: Duty) -> Bool {
-  @shift == duty.shift and @hours == duty.hours and @breaks == duty.breaks
 }
 
 // Counts the people who have the same shift, times and breaks. The order is a roster's: by start,
@@ -219,10 +205,10 @@ pub fn duties(schedules: [Schedule], shifts: [Shift]) -> List<Duty> {
       agents_on(counted, any_work) == works[..done].count(each => each == any_work)
     }
 
-    if counted.last() is some(last) and work.is_part_of(last) {
+    if counted.last() is some(last) and last.work == work {
       counted[counted.size - 1].agents += 1
     } else {
-      counted.push(Duty { shift: work.shift, hours: work.hours, breaks: work.breaks, agents: 1 })
+      counted.push(Duty { work, agents: 1 })
     }
   }
 

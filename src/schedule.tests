@@ -1,3 +1,4 @@
+import ./roster { Span }
 import ./samples { monday, policy_with, team_with }
 
 // A shift that starts this many days after Monday, 2027-01-11.
@@ -96,7 +97,6 @@ test "people share a row of the roster only if their shift, times and breaks are
   lists: List<List<Work>> = [[plain, later], [rested], [], [plain], [other, later], [plain]]
   person = team_with(`{"name": "Ann", "max_hours": 8}`).people[0]
   rows = duties(lists.map(works => Schedule { person, works }), shifts)
-  expect rows.map(
-    row => (Work { shift: row.shift, hours: row.hours, breaks: row.breaks }, Int(row.agents))
-  ) == [(other, 1), (plain, 3), (rested, 1), (later, 2)]
+  expect rows.map(row => (row.work, Int(row.agents)))
+    == [(other, 1), (plain, 3), (rested, 1), (later, 2)]
 }

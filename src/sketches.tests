@@ -4,9 +4,9 @@ import ./clock
 import ./forecast { HalfHour }
 import ./patterns { Pattern }
 import ./policy { Break, Shift, Weekday }
-import ./roster { Span }
+import ./roster { Span, Work }
 import ./samples { half_hours, monday, one_call, window }
-import ./schedule { Schedule, Work }
+import ./schedule { Schedule }
 import ./team { Person, Promise, Team, WeeklyHours }
 
 pub data Line { needs: Map<Int, Size>, shifts: List<Shift>, team: Team }

@@ -1,9 +1,9 @@
 import random
 import time { Date }
 import ./promises
-import ./roster
+import ./roster { Work }
 import ./samples { half_hours, monday, policy_with, team_with }
-import ./schedule { Work }
+import ./schedule { week_of }
 import ./sketches { Line, any_line, any_promised_line }
 import ./clock { Hours }
 import ./team { Promise }
@@ -32,10 +32,7 @@ fn Line.conceivable_works(self) -> List<Work> {
   }
 
   for pattern in @patterns() {
-    for midnight in midnights {
-      duty = pattern.duty(@shifts, midnight, 1)
-      works.push(Work { shift: duty.shift, hours: duty.hours, breaks: duty.breaks })
-    }
+    for midnight in midnights { works.push(pattern.work(@shifts, midnight)) }
   }
 
   works
@@ -66,8 +63,8 @@ fn Line.expect_settled(self, schedules: [Schedule]) {
       for taker in 0..schedules.size {
         moved = with_work(fewer, taker, work)
         if @permits(moved) {
-          expect moved[taker].minutes_in(work.week()) * kept.person.max_hours.minutes
-            >= kept.minutes_in(work.week()) * moved[taker].person.max_hours.minutes
+          expect moved[taker].minutes_in(week_of(work)) * kept.person.max_hours.minutes
+            >= kept.minutes_in(week_of(work)) * moved[taker].person.max_hours.minutes
         }
       }
     }
@@ -180,7 +177,7 @@ fn Line.cost(self, schedules: [Schedule]) -> (Int, Int, Int) {
     if lack > 0 { 6 * lack * lack / need } else { 0 }
   })
 
-  (@missing(schedules), spreads.sum(), duties.sum(duty => duty.agents * duty.hours.minutes()))
+  (@missing(schedules), spreads.sum(), duties.sum(duty => duty.agents * duty.work.hours.minutes()))
 }
 
 // Tries every permitted way of adding these (person, work) choices.
