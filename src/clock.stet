@@ -5,21 +5,39 @@ import time { Date }
 pub const half_hour = 30
 pub const day = 24 * 60
 
-// A time of day or a length of time, such as 8:30, which is a whole number of half hours. A field
-// in a file has one of the two types below, so that a time that's too large is told its limit.
-pub data Hours { minutes: Int } where 0 <= minutes and minutes % half_hour == 0
+// Each time in the files has one of the next six types, which says what it means and gives it one
+// of two limits. A `where` can't name its message, so the types that share one are kept together.
 
-pub type UpToADay = Hours where it.minutes <= day, "must be at most 24:00"
-pub type Start = Hours where it.minutes < day, "must be no later than 23:30"
+// A time of day is before 24:00.
+fn is_time_of_day(minutes: Int) -> Bool { minutes < day }
 
-pub Hours is Shown {
+pub type TimeOfDay = HoursAndMinutes where is_time_of_day(it.minutes), "must be no later than 23:30"
+
+pub type TimeOfDayWindow = Window
+  where is_time_of_day(it.last.minutes), "must be no later than 23:30"
+
+pub type TimeOfDayWithSeconds = WithSeconds
+  where is_time_of_day(it.minutes), "must be no later than 23:30"
+
+// A length of time may be all of 24:00, and so may the time at which the line closes.
+fn is_up_to_a_day(minutes: Int) -> Bool { minutes <= day }
+
+pub type Length = HoursAndMinutes where is_up_to_a_day(it.minutes), "must be at most 24:00"
+pub type LengthWindow = Window where is_up_to_a_day(it.last.minutes), "must be at most 24:00"
+pub type ClosingTime = HoursAndMinutes where is_up_to_a_day(it.minutes), "must be at most 24:00"
+
+// A whole number of half hours, written as in 8:30. This, WithSeconds and Window are only ways to
+// write a time. They have no limit, so that a time that's too large isn't called misspelled.
+pub data HoursAndMinutes { minutes: Int } where 0 <= minutes and minutes % half_hour == 0
+
+pub HoursAndMinutes is Shown {
   fn text(self) -> Text { hours_and_minutes(@minutes) }
 }
 
-pub Hours is FromText {
+pub HoursAndMinutes is FromText {
   misfit = "must be on the hour or the half hour, such as 8:00 or 17:30"
 
-  fn read(text: Str) -> Hours? {
+  fn read(text: Str) -> HoursAndMinutes? {
     (hour_digits, some(minute_digits)) = text.cut(':') else return none
     if minute_digits != "00" and minute_digits != "30" { return none }
     if hour_digits.is_empty() or not hour_digits.bytes.all(byte => byte.is_digit()) { return none }
@@ -27,12 +45,29 @@ pub Hours is FromText {
 
     // Three digits are already past every limit, so any more are dropped, and can't overflow.
     hours = try hour_digits.first_bytes(3).to_int()
-    Hours { minutes: hours * 60 + if minute_digits == "30" { 30 } else { 0 } }
+    HoursAndMinutes { minutes: hours * 60 + if minute_digits == "30" { 30 } else { 0 } }
+  }
+}
+
+// The same, but it may end in zero seconds, as a forecast's 08:30:00 does.
+pub data WithSeconds { minutes: Int } where 0 <= minutes and minutes % half_hour == 0
+
+pub WithSeconds is Shown {
+  fn text(self) -> Text { hours_and_minutes(@minutes) }
+}
+
+pub WithSeconds is FromText {
+  misfit = "must be on the hour or the half hour, such as 8:00, 17:30 or 17:30:00"
+
+  fn read(text: Str) -> WithSeconds? {
+    time = try (HoursAndMinutes.read(text) else HoursAndMinutes.read(text.trim_suffix(":00")))
+    WithSeconds { minutes: time.minutes }
   }
 }
 
 // Every half hour from one time to another, including both: 8:00-11:30, or just 8:00.
-pub data Window { first: Hours, last: Hours } where first.minutes <= last.minutes
+pub data Window { first: HoursAndMinutes, last: HoursAndMinutes }
+  where first.minutes <= last.minutes
 
 pub Window is Shown {
   fn text(self) -> Text { "{@first}-{@last}" }
@@ -44,8 +79,8 @@ pub Window is FromText {
 
   fn read(text: Str) -> Window? {
     (before, after) = text.cut('-')
-    first = try Hours.read(before)
-    last = try Hours.read(after else before)
+    first = try HoursAndMinutes.read(before)
+    last = try HoursAndMinutes.read(after else before)
     if first.minutes > last.minutes { none } else { Window { first, last } }
   }
 }

@@ -1,15 +1,17 @@
 test "every half hour of the day reads back" {
-  hours = Hours { minutes: each(0..=48) * 30 }
-  expect Hours.read("{hours}") == hours
+  hours = HoursAndMinutes { minutes: each(0..=48) * 30 }
+  expect HoursAndMinutes.read("{hours}") == hours
 }
 
 test "other times are refused" {
-  expect Hours.read(each("", "8", ":30", "8:15", "8:0", "-1:00", "+8:00", "008:00")) is none
+  expect HoursAndMinutes.read(each("", "8", ":30", "8:15", "8:0", "-1:00", "+8:00", "008:00"))
+    is none
 }
 
 test "a time that's past a day is read, but doesn't fit a type that has a limit" {
-  hours = Hours.read(each("24:30", "99:00", "100:00", "240:00")) else panic("that's a time")
-  expect UpToADay.of(hours) is none and Start.of(hours) is none
+  hours =
+    HoursAndMinutes.read(each("24:30", "99:00", "100:00", "240:00")) else panic("that's a time")
+  expect Length.of(hours) is none and TimeOfDay.of(hours) is none
 }
 
 test "a window includes both its ends, and only half hours" {

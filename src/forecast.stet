@@ -1,7 +1,7 @@
 // Reads the forecast, which is CSV with a row for each half hour that the line is open.
 import csv
 import time { Date }
-import ./clock { Hours }
+import ./clock { TimeOfDayWithSeconds }
 import ./policy { Opening, Policy, holds, is_open }
 import ./queue { Calls, Seconds, Traffic }
 
@@ -9,7 +9,7 @@ pub data HalfHour { start: Int, traffic: Traffic }
 
 data Row {
   date: Date,
-  time: TimeOfDay,
+  time: TimeOfDayWithSeconds,
   calls: Calls,
   handle_seconds: Average?,
   patience_seconds: Average?,
@@ -21,23 +21,6 @@ Row is csv.Csv
 
 // An export gives 0 as the average of no calls.
 type Average = F64 where it == 0.0 or Seconds.of(it) is not none, "must be from 1 to 86400"
-
-type TimeOfDay = Time where it.hours.minutes < clock.day, "must be no later than 23:30"
-
-// Unlike the policy's times, the forecast's may have zero seconds, as in 08:30:00.
-data Time { hours: Hours }
-
-Time is Shown {
-  fn text(self) -> Text { "{@hours}" }
-}
-
-Time is FromText {
-  misfit = "must be on the hour or the half hour, such as 8:00, 17:30 or 17:30:00"
-
-  fn read(text: Str) -> Time? {
-    Time { hours: try (Hours.read(text) else Hours.read(text.trim_suffix(":00"))) }
-  }
-}
 
 const row_options = csv.RecordOptions {
   allow_missing: ["handle_seconds", "patience_seconds"],
@@ -80,7 +63,7 @@ spec fn is_average(seconds: Seconds, cell: Average?, usual: Seconds) -> Bool {
 // The half hour has the row's time, calls and averages, or the policy's where the row has none.
 spec fn is_from_row(half_hour: HalfHour, row: Row, policy: Policy) -> Bool {
   traffic = half_hour.traffic
-  half_hour.start == row.date.day_number() * 1440 + row.time.hours.minutes
+  half_hour.start == row.date.day_number() * 1440 + row.time.minutes
     and identical(traffic.calls, row.calls)
     and is_average(traffic.handle_seconds, row.handle_seconds, policy.handle_seconds)
     and is_average(traffic.patience_seconds, row.patience_seconds, policy.patience_seconds)
@@ -226,7 +209,7 @@ fn decode_row(names: [Text], cells: [Text], line: Size) -> Row {
 
 fn Row.half_hour(self, policy: Policy) -> HalfHour {
   HalfHour {
-    start: clock.midnight(@date) + @time.hours.minutes,
+    start: clock.midnight(@date) + @time.minutes,
     traffic: Traffic {
       calls: @calls,
       handle_seconds: average(@handle_seconds, policy.handle_seconds),

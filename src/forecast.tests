@@ -1,6 +1,7 @@
 import random
 import ./need { Target }
 import ./policy { OpeningHours, Weekday }
+import ./samples { half_hours }
 
 fn parsed(text: Str, open: OpeningHours? = none) -> List<HalfHour> {
   target = Target { percent: 80, within_seconds: 20.0 }
@@ -61,9 +62,7 @@ test "a half hour that's repeated, or missing from the middle of a day, is refus
 }
 
 test "with opening hours, a repeat is still refused, and a closed row counts as one of the dates" {
-  open: OpeningHours = [
-    Opening { days: [:tue], from: Hours { minutes: 480 }, until: Hours { minutes: 510 } },
-  ]
+  open: OpeningHours = [Opening { days: [:tue], from: half_hours(16), until: half_hours(17) }]
   first = "date,time,calls\n2027-01-11,3:00,0\n"
   expect complaint(first, open) == "accepted"
   expect complaint("{first}2027-01-11,3:00,0", open) == "2027-01-11 03:00 is listed twice"
@@ -73,7 +72,7 @@ test "with opening hours, a repeat is still refused, and a closed row counts as 
 }
 
 test "opening hours are checked on the first and last dates that there are" {
-  open: OpeningHours = [Opening { from: Hours { minutes: 0 }, until: Hours { minutes: 30 } }]
+  open: OpeningHours = [Opening { from: half_hours(0), until: half_hours(1) }]
   expect complaint("date,time,calls\n{each("0000-01-01", "9999-12-31")},0:00,1", open) == "accepted"
   expect complaint("date,time,calls\n9999-12-31,0:00,1\n0000-01-01,0:00,1", open)
     .starts_with("0000-01-02 00:00 is missing")
@@ -209,7 +208,7 @@ fn random_opening(edit rng: random.Rng) -> Opening {
 
   from = if rng.below(4) == 0 { 0 } else { rng.below(48) }
   until = if rng.below(4) == 0 { 48 } else { from + 1 + rng.below(48 - from) }
-  Opening { days, from: Hours { minutes: 30 * from }, until: Hours { minutes: 30 * until } }
+  Opening { days, from: half_hours(from), until: half_hours(until) }
 }
 
 // The rule, one slot at a time. `calls` has none for a slot that has no row.

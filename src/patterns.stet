@@ -1,7 +1,7 @@
 // The ways to work a shift. The search counts time in slots, which are half hours from the midnight
 // that begins the shift's day.
 import time { Date }
-import ./clock { Hours, Window, half_hour }
+import ./clock { HoursAndMinutes, half_hour }
 import ./policy { Break, Shift }
 import ./roster { Span, Work }
 
@@ -26,7 +26,7 @@ pub fn start_dates(needs: Map<Int, Size>) -> List<Date> {
 // A shift, by its position in the policy, with the slots in which it and each of its breaks begin.
 pub data Pattern { shift: Size, start: Int, breaks: List<Int> }
 
-pub fn slots(hours: Hours) -> Int { hours.minutes / half_hour }
+pub fn slots(time: HoursAndMinutes) -> Int { time.minutes / half_hour }
 
 pub fn slots_touched(pause: Break) -> Int { pause.minutes.ceil_div(half_hour) }
 

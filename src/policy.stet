@@ -2,7 +2,7 @@
 // the line is open.
 import json { Json }
 import time { Date }
-import ./clock { Start, UpToADay, Window }
+import ./clock { ClosingTime, Length, LengthWindow, TimeOfDay, TimeOfDayWindow }
 import ./need { Target }
 import ./queue { Seconds }
 
@@ -18,7 +18,7 @@ type Shifts = List<Shift> where has_distinct_names(it), "two shifts have the sam
 
 pub data Shift {
   name: Name,
-  length: Length,  // This includes the breaks.
+  length: ShiftLength,  // This includes the breaks.
   starts: Starts,
   days: List<Weekday> = every_day,
   max_per_day: Size? = none,
@@ -28,12 +28,12 @@ pub data Shift {
     "each break must end before the next can start, and before the shift ends"
 
 // `after` is how long after the start of the shift the break may begin.
-pub data Break { minutes: BreakMinutes, after: BreakWindow }
+pub data Break { minutes: BreakMinutes, after: LengthWindow }
 
 pub type OpeningHours = List<Opening> where not it.is_empty(), "can't be empty"
 
 // On each of these days, the line is open from one time up to, but not including, the other.
-pub data Opening { days: List<Weekday> = every_day, from: Start, until: UpToADay }
+pub data Opening { days: List<Weekday> = every_day, from: TimeOfDay, until: ClosingTime }
   where from.minutes < until.minutes,
     "from must be before until (hours that pass midnight take two entries)"
 
@@ -47,11 +47,9 @@ pub type Name = Text
     not it.has_controls(), "can't have a control character",
     not has_space_at_an_end(it), "can't begin or end with white space"
 
-type Length = UpToADay where it.minutes > 0, "can't be 0:00"
+type ShiftLength = Length where it.minutes > 0, "can't be 0:00"
 type BreakMinutes = Int where 1 <= it <= clock.day
-type BreakWindow = Window where it.last.minutes <= clock.day, "must be at most 24:00"
-type StartWindow = Window where it.last.minutes < clock.day, "must be no later than 23:30"
-type Starts = List<StartWindow> where not it.is_empty(), "must have at least one time"
+type Starts = List<TimeOfDayWindow> where not it.is_empty(), "must have at least one time"
 
 Policy is Json
 
@@ -69,7 +67,7 @@ fn has_distinct_names(shifts: [Shift]) -> Bool {
 
 spec fn Break.latest_end(self) -> Int { @after.last.minutes + @minutes }
 
-fn breaks_fit(breaks: [Break], length: Length) -> Bool {
+fn breaks_fit(breaks: [Break], length: ShiftLength) -> Bool {
   claim result == every j, pause in breaks {
     pause.latest_end() <= length.minutes
       and every i in 0..j { breaks[i].latest_end() <= pause.after.first.minutes }

@@ -2,7 +2,7 @@
 // it, or that breaks the policy or its person's limits.
 import json
 import time { Date }
-import ./clock { Hours }
+import ./clock { TimeOfDay }
 import ./forecast { HalfHour }
 import ./policy { Shift }
 import ./roster { Span, Work }
@@ -19,7 +19,7 @@ pub type Reason =
   | off_the_forecast(first: Date, last: Date)
   | unknown_shift(Text)
   | not_on_that_day
-  | not_at_that_time(Hours)
+  | not_at_that_time(TimeOfDay)
   | over_max_per_day
   | breaks(Limit)
 

@@ -1,6 +1,6 @@
 // Samples and helpers for the tests of several modules.
 import time { Date }
-import ./clock { Hours, Window }
+import ./clock { HoursAndMinutes, Window }
 import ./policy { Policy }
 import ./queue { Traffic }
 import ./roster { Duty }
@@ -66,10 +66,10 @@ pub fn team_with(people: Str) -> Team {
 // Returns a moment on a Monday.
 pub fn monday(time: Str) -> Int {
   date = Date.read("2027-01-11") else panic("that's a date")
-  clock.midnight(date) + (Hours.read(time) else panic("a sample isn't a time")).minutes
+  clock.midnight(date) + (HoursAndMinutes.read(time) else panic("a sample isn't a time")).minutes
 }
 
-pub fn half_hours(count: Int) -> Hours { Hours { minutes: 30 * count } }
+pub fn half_hours(count: Int) -> HoursAndMinutes { HoursAndMinutes { minutes: 30 * count } }
 
 pub fn window(first_slot: Int, last_slot: Int) -> Window {
   Window { first: half_hours(first_slot), last: half_hours(last_slot) }

@@ -1,10 +1,10 @@
 // The manager's own people, and the limits on what each of them may work.
 import json { Json }
 import time { Date }
-import ./clock { Start, UpToADay }
+import ./clock { Length, TimeOfDay }
 import ./policy { Name, Shift, Weekday, every_day }
 
-pub data Team { rest: UpToADay, max_days_in_a_row: DayCount, people: People }
+pub data Team { rest: Length, max_days_in_a_row: DayCount, people: People }
 
 pub data Person {
   name: Name,
@@ -16,7 +16,7 @@ pub data Person {
 }
 
 // A shift that the person has been told they'll work. promises.stet checks that they can.
-pub data Promise { date: Date, shift: Text, start: Start }
+pub data Promise { date: Date, shift: Text, start: TimeOfDay }
 
 pub fn Promise.moment(self) -> Int { clock.midnight(@date) + @start.minutes }
 

@@ -5,7 +5,7 @@ import ./roster { Work }
 import ./samples { half_hours, monday, policy_with, team_with }
 import ./schedule { week_of }
 import ./sketches { Line, any_line, any_promised_line }
-import ./clock { Hours }
+import ./clock { HoursAndMinutes }
 import ./team { Promise }
 
 fn Line.missing(self, schedules: [Schedule]) -> Int {
@@ -20,7 +20,7 @@ fn with_work(schedules: [Schedule], person: Int, work: Work) -> List<Schedule> {
 }
 
 fn promise_of(work: Work) -> Promise {
-  start = Hours { minutes: work.hours.start.floor_mod(clock.day) }
+  start = HoursAndMinutes { minutes: work.hours.start.floor_mod(clock.day) }
   Promise { date: clock.date_of(work.hours.start), shift: work.shift, start }
 }
 
