@@ -16,36 +16,36 @@ const max_days_before = 28
 pub data Mistake { person: Size, entry: Size, reason: Reason }
 
 pub type Reason =
-  | off_the_forecast(first: Date, last: Date)
+  | date_out_of_range(first: Date, last: Date)
   | unknown_shift(Text)
   | not_on_that_day
   | not_at_that_time(TimeOfDay)
   | over_max_per_day
-  | breaks(Limit)
+  | against_a_limit(Limit)
 
 pub Mistake is Shown {
   fn text(self) -> Text {
     why: Text = match @reason {
-      :off_the_forecast(first, last) =>
+      :date_out_of_range(first, last) =>
         "its date must be from {max_days_before} days before {first} to {last}"
       :unknown_shift(name) => "the policy has no shift named {json.quote(name)}"
       :not_on_that_day => "the policy doesn't let that shift start on that day of the week"
       :not_at_that_time(start) => "the policy doesn't let that shift start at {start}"
       :over_max_per_day => "that shift would be promised more than its max_per_day on that date"
-      :breaks(limit) => limit.when_broken
+      :against_a_limit(limit) => limit.when_broken
     }
 
     "\"people[{@person}].promised[{@entry}]\": {why}"
   }
 }
 
-// What a person's promises have to fit. `taken` counts earlier people's, by their shift and date.
-data Setting {
+// What a person's promises have to fit.
+data Constraints {
   team: read Team,
   shifts: [Shift],
-  first: Date,
+  first: Date,  // These are the forecast's first and last dates.
   last: Date,
-  taken: Map<(Text, Date), Int>,
+  promised_to_others: Map<(Text, Date), Int>,  // Earlier people's promises, by shift and date.
 }
 
 // It starts on a date from 28 days before `first` to `last`, which are counted from 1970-01-01.
@@ -72,54 +72,60 @@ pub fn check(team: Team, shifts: [Shift], forecast: [HalfHour]) {
 
   first = clock.date_of(forecast[0].start)
   last = clock.date_of(forecast[forecast.size - 1].start)
-  var setting = Setting { team, shifts, first, last, taken: Map() }
+  var constraints = Constraints { team, shifts, first, last, promised_to_others: Map() }
   for i, person in team.people {
     promised = person.promised
-    if setting.objection(person, promised) is not none {
+    if constraints.objection(person, promised) is not none {
       // One more promise never mends a mistake, so the first can be found by halving.
       entry = List
         .filled_by(promised.size, at => at)
-        .partition_point(at => setting.objection(person, promised[..at + 1]) is none)
-      reason = setting.objection(person, promised[..entry + 1]) else panic("it was just found")
+        .partition_point(at => constraints.objection(person, promised[..at + 1]) is none)
+      reason = constraints.objection(person, promised[..entry + 1]) else panic("it was just found")
       fail Mistake { person: i, entry, reason }
     }
 
-    for promise in promised { setting.taken.increment((promise.shift, promise.date)) }
+    for promise in promised {
+      constraints.promised_to_others.increment((promise.shift, promise.date))
+    }
   }
 }
 
 // Returns a reason why the person can't be promised all of these, if there is one.
-fn Setting.objection(self, person: Person, promised: [Promise]) -> Reason? {
+fn Constraints.objection(self, person: Person, promised: [Promise]) -> Reason? {
   claim if result is none {
     every promise in promised {
       is_in_range(promise, @first.day_number(), @last.day_number())
     }
   }
 
-  var works = List<Work>()
   for promise in promised {
-    if not (@first.day_number() - max_days_before
-        <= promise.date.day_number()
-        <= @last.day_number()) {
-      return :off_the_forecast(@first, @last)
-    }
-
-    shift = @shifts.first_where(shift => shift.name == promise.shift)
-      else return :unknown_shift(promise.shift)
-    if not shift.runs_on(promise.date) { return :not_on_that_day }
-    if not shift.may_start_at(promise.start.minutes) { return :not_at_that_time(promise.start) }
-    taken = @taken.get((promise.shift, promise.date)) else 0
-    if shift.max_per_day is some(limit) and taken >= limit { return :over_max_per_day }
-
-    // No limit depends on where the breaks are.
-    start = promise.moment()
-    works.push(Work {
-      shift: shift.name,
-      hours: Span { start, end: start + shift.length.minutes },
-      breaks: [],
-    })
+    if not @allows_date(promise.date) { return :date_out_of_range(@first, @last) }
+    if @policy_objection(promise) is some(reason) { return reason }
   }
 
+  var works = promised.map(promise => work_without_breaks(promise, @shifts))
   works.sort_by_int(work => work.hours.start)
-  :breaks(try Schedule { person, works }.broken_limit(@team))
+  :against_a_limit(try Schedule { person, works }.broken_limit(@team))
+}
+
+fn Constraints.allows_date(self, date: Date) -> Bool {
+  @first.day_number() - max_days_before <= date.day_number() <= @last.day_number()
+}
+
+fn Constraints.policy_objection(self, promise: Promise) -> Reason? {
+  shift = @shifts.first_where(shift => shift.name == promise.shift)
+    else return :unknown_shift(promise.shift)
+  if not shift.runs_on(promise.date) { return :not_on_that_day }
+  if not shift.may_start_at(promise.start.minutes) { return :not_at_that_time(promise.start) }
+
+  taken = @promised_to_others.get((promise.shift, promise.date)) else 0
+  if shift.max_per_day is some(limit) and taken >= limit { :over_max_per_day } else { none }
+}
+
+// None of a person's limits depends on where the breaks are.
+fn work_without_breaks(promise: Promise, shifts: [Shift]) -> Work {
+  shift =
+    shifts.first_where(shift => shift.name == promise.shift) else panic("the policy has the shift")
+  start = promise.moment()
+  Work { shift: shift.name, hours: Span { start, end: start + shift.length.minutes }, breaks: [] }
 }
