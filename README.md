@@ -255,7 +255,7 @@ shortages listed.
 - Reading the files, and printing. test/audit.py, which needs python3, runs the built command on a
   month, on the largest load and on 40 generated lines. It compares the printed roster with the
   policy, recounts its cover minute by minute, and compares every need, share and wait with
-  test/reference.py, which works them out by integration. test/team_audit.py does the same with 20
+  test/helpers/reference.py, which works them out by integration. test/team_audit.py does the same with 20
   generated teams, and checks the printed people and hours against their limits and the roster.
   It plans each again with some shifts promised, and looks for those in what's printed. Then it
   plans the weeks that follow, with all of the first plan promised.

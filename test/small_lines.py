@@ -2,14 +2,10 @@
 # Checks that on small lines, the built program's roster with no team is as good as an ample team's.
 # A day is worse if it has more shortage, or the same shortage and more hours. To try more days than
 # the gate does, give their number. As many again are planned as parts of weeks.
-import collections, math, os, random, sys
-import audit
-from audit import Row
-from team_search import CALLS, date_text, policy_of, write_team
-
-
-def clock(*slots):
-    return "-".join(f"{slot // 2}:{slot % 2 * 30:02}" for slot in slots)
+import collections, math, random, sys
+from helpers.program import WITH_TEAM, Row, hours, sheet, timed, write_inputs, write_team
+from helpers.times import clock, date_text
+from team_search import CALLS, policy_of, team_of
 
 
 def random_shifts(rng, opens, closes):
@@ -46,12 +42,12 @@ def random_day(rng, opens, closes):
 
 
 def shortage_and_hours(days, *options):
-    roster, listing = audit.sheet("roster", *options)
+    roster, listing = sheet("roster", *options)
     short, rostered = collections.Counter(), collections.Counter()
     for date, *_, agents in map(str.split, listing.splitlines()[2:]):
         short[date] += int(agents)
     for duty in roster:
-        rostered[duty["Date"]] += int(duty["Agents"]) * len(audit.hours(duty)) / 60
+        rostered[duty["Date"]] += int(duty["Agents"]) * len(hours(duty)) / 60
     return [(short[date_text(day)], rostered[date_text(day)]) for day in range(days)]
 
 
@@ -61,15 +57,13 @@ def worse_days(seed, days):
     opens = rng.randint(12, 20)
     closes = opens + rng.randint(16, 24)
     need = [agents for _ in range(days) for agents in random_day(rng, opens, closes)]
-    audit.write_inputs([Row(CALLS[agents]) for agents in need], policy_of(random_shifts(rng, opens, closes)))
-    write_team([{"name": f"P{i}", "max_hours": 168} for i in range(20 if days == 1 else 30)])
+    write_inputs([Row(CALLS[agents]) for agents in need], policy_of(random_shifts(rng, opens, closes)))
+    write_team(team_of([{"name": f"P{i}", "max_hours": 168} for i in range(20 if days == 1 else 30)]))
 
-    before = os.times().children_user
-    alone = shortage_and_hours(days)
-    seconds = os.times().children_user - before
+    alone, seconds = timed(shortage_and_hours, days)
     assert seconds < 3, f"seed {seed} took {seconds:.1f} s"
 
-    worse = [pair for pair in zip(alone, shortage_and_hours(days, "--team", "team.json")) if pair[0] > pair[1]]
+    worse = [pair for pair in zip(alone, shortage_and_hours(days, *WITH_TEAM)) if pair[0] > pair[1]]
     for without, with_team in worse:
         print(f"seed {seed}, {days} days: {without} with no team, {with_team} with one", flush=True)
     return len(worse)

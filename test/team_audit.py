@@ -4,19 +4,16 @@
 # shift could be added, dropped or better shared. Then it promises some of those shifts, and checks
 # all that again, and that each promise is kept. Last, it plans the weeks that follow, with all those
 # shifts promised before them.
-import collections, datetime, json, math, random
+import collections, math, random
 from fractions import Fraction
-import audit
-from audit import DAYS, FIRST_DAY, minutes
+from helpers import program
+from helpers.plan_checks import audit, check_report
+from helpers.program import WITH_TEAM, sheet, write_team
+from helpers.random_lines import random_line
+from helpers.times import DAYS, date_text, minute, minutes, times_in
 
-WITH_TEAM = ["--team", "team.json"]
-
-# The start and the end are minutes from FIRST_DAY, which is a Monday.
+# The start and the end are minutes from the first day, which is a Monday.
 Work = collections.namedtuple("Work", "start end shift")
-
-
-def date_text(day):
-    return f"{FIRST_DAY + datetime.timedelta(day):%Y-%m-%d}"
 
 
 def week_of(work):
@@ -44,8 +41,8 @@ def keeps_limits(works, person, team):
 
 
 def work_of(row):
-    start = audit.minute(row["Date"], row["Start"])
-    return Work(start, start + len(audit.hours(row)), row["Shift"])
+    start = minute(row["Date"], row["Start"])
+    return Work(start, start + len(program.hours(row)), row["Shift"])
 
 
 def slots_touched(start, end):
@@ -53,7 +50,7 @@ def slots_touched(start, end):
 
 
 def promised_starts(person):
-    return {audit.minute(promise["date"], promise["start"]): promise["shift"] for promise in person.get("promised", [])}
+    return {minute(promise["date"], promise["start"]): promise["shift"] for promise in person.get("promised", [])}
 
 
 def helpful_works(policy, rows, lack):
@@ -64,12 +61,12 @@ def helpful_works(policy, rows, lack):
         for shift in policy["shifts"]:
             if DAYS[day % 7] not in shift.get("days", DAYS): continue
             if started[date_text(day), shift["name"]] >= shift.get("max_per_day", math.inf): continue
-            for start in {day * 1440 + time for window in shift["starts"] for time in audit.times_in(window)}:
+            for start in {day * 1440 + time for window in shift["starts"] for time in times_in(window)}:
                 end = start + minutes(shift["length"])
                 helped = slots_touched(start, end) & short
                 for rule in shift.get("breaks", []):
                     helped -= set.intersection(*(slots_touched(start + after, start + after + rule["minutes"])
-                                                 for after in audit.times_in(rule["after"])))
+                                                 for after in times_in(rule["after"])))
                 if helped:
                     yield Work(start, end, shift["name"])
 
@@ -97,7 +94,7 @@ def check_people(rows, roster, waits, policy, team):
     for row in rows:
         start, end, _ = work_of(row)
         if (row["Name"], start) in promised: continue
-        rests = [slots_touched(start + pause.start, start + pause.stop) for pause in audit.breaks(row)]
+        rests = [slots_touched(start + pause.start, start + pause.stop) for pause in program.breaks(row)]
         assert any(lack.get(slot, -1) >= 0 for slot in slots_touched(start, end).difference(*rests)), row
 
     def load(person, works, week):
@@ -141,20 +138,18 @@ def random_team(rng, policy):
 
 def audit_team(forecast, policy, team):
     """Checks every table, and returns that of the people."""
-    with open("team.json", "w") as out:
-        json.dump(team, out)
-
-    roster, waits, short = audit.audit(forecast, policy, *WITH_TEAM)
-    (people, _), (hours, _) = audit.sheet("people", *WITH_TEAM), audit.sheet("hours", *WITH_TEAM)
+    write_team(team)
+    roster, waits, short = audit(forecast, policy, *WITH_TEAM)
+    (people, _), (hours, _) = sheet("people", *WITH_TEAM), sheet("hours", *WITH_TEAM)
     check_hours(hours, check_people(people, roster, waits, policy, team))
-    audit.check_report(policy["target"], roster, waits, short, [("People", people), ("Hours", hours)], WITH_TEAM)
+    check_report(policy["target"], roster, waits, short, [("People", people), ("Hours", hours)], WITH_TEAM)
     return people
 
 
 for seed in range(20):
     print("team", seed)
     rng = random.Random(seed)
-    forecast, policy = audit.random_line(rng)
+    forecast, policy = random_line(rng)
 
     # Half the lines are quiet enough for a team to have hours to spare, and some last two weeks.
     if seed % 2:

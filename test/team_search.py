@@ -2,9 +2,9 @@
 # Checks how near the built program comes on weeks that a team could just cover, and how long it
 # takes. Each forecast needs exactly the cover of a random roster, and each person's `max_hours` is
 # what they work in it. To try more weeks than the gate does, give their number.
-import collections, datetime, json, math, os, random, sys
-import audit
-from audit import DAYS, FIRST_DAY, Row, minutes, times_in
+import collections, math, random, sys
+from helpers.program import WITH_TEAM, Row, hours, sheet, timed, write_inputs, write_team
+from helpers.times import DAYS, date_text, minutes, times_in
 
 REST, IN_A_ROW = 11 * 60, 5
 
@@ -36,18 +36,13 @@ def policy_of(shifts):
             "shifts": shifts}
 
 
-def write_team(people):
-    with open("team.json", "w") as out:
-        json.dump({"rest": "11:00", "max_days_in_a_row": IN_A_ROW, "people": people}, out)
-
-
-def date_text(day):
-    return f"{FIRST_DAY + datetime.timedelta(day):%Y-%m-%d}"
+def team_of(people):
+    return {"rest": "11:00", "max_days_in_a_row": IN_A_ROW, "people": people}
 
 
 def calls_by_need():
-    audit.write_inputs([Row(calls) for calls in range(3000)], policy_of([]))
-    return {int(row["Needed"]): float(row["Calls"]) for row in audit.sheet("waits")[0]}
+    write_inputs([Row(calls) for calls in range(3000)], policy_of([]))
+    return {int(row["Needed"]): float(row["Calls"]) for row in sheet("waits")[0]}
 
 
 def random_person(rng, name, shifts, need, started):
@@ -100,12 +95,10 @@ def search(rng, line, people, weeks, share_promised=0):
     for person in staff:
         person["promised"] = [promise for promise in person["promised"] if rng.random() < share_promised]
 
-    audit.write_inputs([Row(CALLS[agents]) for agents in need], policy_of(shifts))
-    write_team(staff)
+    write_inputs([Row(CALLS[agents]) for agents in need], policy_of(shifts))
+    write_team(team_of(staff))
 
-    before = os.times().children_user
-    waits, _ = audit.sheet("waits", "--team", "team.json")
-    seconds = os.times().children_user - before
+    (waits, _), seconds = timed(sheet, "waits", *WITH_TEAM)
     assert [int(row["Needed"]) for row in waits] == need
     missing = sum(max(int(row["Needed"]) - int(row["Cover"]), 0) for row in waits)
     print(f"{people} people, {weeks} weeks, {share_promised:.0%} promised:",
@@ -114,9 +107,9 @@ def search(rng, line, people, weeks, share_promised=0):
 
 
 def rostered(*options):
-    roster, listing = audit.sheet("roster", *options)
+    roster, listing = sheet("roster", *options)
     assert not listing
-    return sum(int(duty["Agents"]) * len(audit.hours(duty)) for duty in roster)
+    return sum(int(duty["Agents"]) * len(hours(duty)) for duty in roster)
 
 
 def search_weeks(shares_promised):
@@ -139,12 +132,12 @@ if __name__ == "__main__":
     assert 1000 * missing <= needed and seconds < 120
 
     # A team with hours to spare works about as few as the roster that has no team.
-    write_team([{"name": f"P{i}", "max_hours": 40} for i in range(60)])
+    write_team(team_of([{"name": f"P{i}", "max_hours": 40} for i in range(60)]))
     for line in LINES:
         # Every line can cover 8:00 to 20:00.
         need = [round(2 + (10 - slot // 48) * math.sin((slot % 48 - 16) * math.pi / 24))
                 if 16 <= slot % 48 < 40 else 0 for slot in range(7 * 48)]
-        audit.write_inputs([Row(CALLS[agents]) for agents in need], policy_of(shifts_of(line)))
-        ratio = rostered("--team", "team.json") / rostered()
+        write_inputs([Row(CALLS[agents]) for agents in need], policy_of(shifts_of(line)))
+        ratio = rostered(*WITH_TEAM) / rostered()
         print(f"{ratio:.3f} of the hours without a team")
         assert ratio <= 1.02

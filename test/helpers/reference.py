@@ -1,5 +1,5 @@
-# The queue model by other means, for audit.py. It integrates the density of the wait that a caller
-# would have if they never gave up, and uses no gamma function.
+# The queue model by other means, for plan_checks.py. It integrates the density of the wait that a
+# caller would have if they never gave up, and uses no gamma function.
 import collections, functools, math
 
 Prediction = collections.namedtuple("Prediction", "in_time give_up wait")
