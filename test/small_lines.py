@@ -3,9 +3,9 @@
 # A day is worse if it has more shortage, or the same shortage and more hours. To try more days than
 # the gate does, give their number. As many again are planned as parts of weeks.
 import collections, math, random, sys
-from helpers.program import WITH_TEAM, Row, hours, sheet, timed, write_inputs, write_team
+from helpers.known_needs import write_line, write_people
+from helpers.program import WITH_TEAM, hours, sheet, timed
 from helpers.times import clock, date_text
-from team_search import CALLS, policy_of, team_of
 
 
 def random_shifts(rng, opens, closes):
@@ -57,8 +57,8 @@ def worse_days(seed, days):
     opens = rng.randint(12, 20)
     closes = opens + rng.randint(16, 24)
     need = [agents for _ in range(days) for agents in random_day(rng, opens, closes)]
-    write_inputs([Row(CALLS[agents]) for agents in need], policy_of(random_shifts(rng, opens, closes)))
-    write_team(team_of([{"name": f"P{i}", "max_hours": 168} for i in range(20 if days == 1 else 30)]))
+    write_line(need, random_shifts(rng, opens, closes))
+    write_people([{"name": f"P{i}", "max_hours": 168} for i in range(20 if days == 1 else 30)])
 
     alone, seconds = timed(shortage_and_hours, days)
     assert seconds < 3, f"seed {seed} took {seconds:.1f} s"
@@ -69,10 +69,9 @@ def worse_days(seed, days):
     return len(worse)
 
 
-if __name__ == "__main__":
-    count = int(sys.argv[1]) if sys.argv[1:] else 70
-    weeks = math.ceil(count / 7)
-    alone = sum(worse_days(seed, 1) for seed in range(count))
-    in_weeks = sum(worse_days(seed, 7) for seed in range(weeks))
-    print(f"Worse with no team: {alone} of {count} days alone, and {in_weeks} of {7 * weeks} in weeks")
-    assert 100 * alone <= count and 100 * in_weeks <= 7 * weeks
+count = int(sys.argv[1]) if sys.argv[1:] else 70
+weeks = math.ceil(count / 7)
+alone = sum(worse_days(seed, 1) for seed in range(count))
+in_weeks = sum(worse_days(seed, 7) for seed in range(weeks))
+print(f"Worse with no team: {alone} of {count} days alone, and {in_weeks} of {7 * weeks} in weeks")
+assert 100 * alone <= count and 100 * in_weeks <= 7 * weeks
