@@ -74,6 +74,14 @@ test "in CSV, a name that begins like a formula gets a ' before it" with scenari
   })
 }
 
+test "in CSV, a name that's just a number or a phone number gets no '" with scenarios {
+  name = each("-5", "+44 20 7946 0000")
+  with_tool(() => {
+    expect run_on(one_hour, policy_json(shift_named(name)), "--csv roster").stdout
+      .contains(",\"{name}\",")
+  })
+}
+
 test "in CSV, a name with a comma or a quote is put in quotes" with scenarios {
   person = `{"name": "Ann \"Jo\" Lee", "max_hours": 8}`
   stdout = `
