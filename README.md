@@ -1,10 +1,9 @@
 # Support line staffing
 
-This command is for the manager of a support line. You give it a forecast of calls, a target for
-answering them and the shifts that you permit. It works out the agents needed for each half hour,
-allowing for callers who give up, and covers that need with shifts. It prints a roster, the
-predicted waits and every half hour that's left short. If you give it your team, it also puts a name
-on every shift.
+This command helps the manager of a support line to plan its shifts. From a forecast of calls, it
+works out the agents needed for each half hour, allowing for callers who give up, and covers that
+need with the shifts that you permit. It prints a roster, the predicted waits and every half hour
+that's left short. If you give it your team, it puts a name on every shift.
 
 ## Making a roster
 Build the command from the project's top, which needs `cc` and the GNU C library. If you move
@@ -23,13 +22,11 @@ It prints this report, in which `…` stands for rows that are left out here:
     Roster
     Date        Start  End    Shift     Agents  Breaks
     2027-01-11  08:00  16:00  Full day       1  12:30-13:00
-    2027-01-11  08:00  16:00  Full day       4  13:00-13:30
     …
 
     Predicted waits
     Date        Time   Calls  Needed  Cover  In time %  Give up %  Wait s
     …
-    2027-01-11  10:00  102.0      16     16      85.59       6.14     4.5
     2027-01-11  10:30  110.0      17     16      79.78       8.67     6.5
     …
 
@@ -103,8 +100,7 @@ checks always pass.
 - Each row's values are read from that row's own cells.
 
 **These are only tested,** as the last section describes:
-- The model's numbers are right, and more agents never do worse, which is why a need is the
-  smallest.
+- The model's numbers are right, and more agents never do worse, so that a need is the smallest.
 - The values in your files, such as leave and promises, are read rightly, and the tables and totals
   are printed rightly.
 - The roster is a good one, and is found quickly. A roster of just the promised shifts, or an empty
@@ -150,8 +146,7 @@ shifts.
 
 ### The team
 The team is JSON, as in examples/team.json. With `--team`, the policy still applies, and the roster
-holds only shifts that one of your people works. So the cover, the waits and the exit code are your
-real team's.
+holds only shifts that one of your people works.
 
 | Name | Meaning |
 |-|-|
@@ -224,8 +219,7 @@ that for someone whose promised night shift ends on it, so look at what they're 
 ## How it works, and how well
 The queue is the Erlang A model. Calls come at random to one line, talk time and patience are
 exponential, nobody rings back, and each half hour is in its own steady state. Its probabilities
-come from the C library's `lgamma` and `exp`, which run in a sandbox, and are summed outward from
-the largest until the remainder is negligible.
+come from the C library's `lgamma` and `exp`, which run in a sandbox.
 
 The search for a roster aims for the fewest missing agent half hours, then an even spread of any
 shortage, and then the fewest hours.
@@ -255,27 +249,20 @@ from a fifth to all of the covering roster promised, it covered 219 in full, and
 by 0.29%.
 
 ## How it's tested
-`stet prove` proves the claims, and `stet test --scripts` runs the tests, whose scripts need
-python3. Each module's tests are beside it, and those of the whole command are in src/end_to_end/.
-The scripts in test/ run the built command, and what they share is in test/helpers/.
+Run `stet prove` and `stet test --scripts`, which needs python3. Each module's tests are beside it,
+and the whole command's are in src/end_to_end/. Each script in test/ and slow/ begins by saying what
+it checks, and test/helpers/ has what they share.
 
-- The model agrees with a simulation of the calls, and with a high-precision reference to 9 places,
-  or to one part in ten million at the ends of the permitted ranges. A share that's nearer than that
-  to the target could be judged wrongly.
-- Every number of agents up to the highest target's need is tried on generated lines that would keep
-  up to 200 busy, and on four with 2,000 to 100,000 calls. On lines of any size, a sample on each
-  side of the need is tried.
-- On generated lines and teams, with and without promises, no shift could be added, dropped or
-  better shared. On tiny lines, no possible roster is better. On 100 weeks that one kind of shift
-  could just cover, the roster misses at most 1 in 200 of the agent hours needed.
-- test/audit.py checks what's printed for a month, the largest load and 40 generated lines. It
-  compares the roster with the policy, recounts the cover minute by minute, and works out every
-  need, share and wait by integration.
-- test/team_audit.py does the same for 20 generated teams, and checks their people and hours. It
-  plans each again with some shifts promised, and then plans the weeks that follow.
-- test/small_lines.py tries 70 of the small days above alone and 70 in weeks, and allows 1 in 100 to
-  be worse. Give it the number 1500 to try them all.
-- test/team_search.py tries 24 of the weeks above, or all of them if you give it the number 240. It
-  times four weeks for 300 people, and allows an ample team 2% more hours than the roster with no
-  team. test/promised_search.py tries the same weeks with promises, and times two weeks for 100.
+- The model agrees with a simulation, and with a high-precision reference to 9 places, or to one
+  part in ten million at the ends of its ranges. A share nearer than that to the target could be
+  judged wrongly.
+- Every number of agents is tried on generated lines that would keep up to 200 busy, and on four
+  with 2,000 to 100,000 calls. Other lines get a sample on each side of the need.
+- On tiny lines, the roster is compared with every possible one. On 100 weeks that one kind of shift
+  could just cover, it may miss 1 in 200 of the agent hours needed.
+- Two audits work out all that's printed by other means, for a month, the largest load, 40 generated
+  lines, and 20 teams with and without promises.
+- test/small_lines.py tries 70 of the small days above, alone and in weeks, and allows 1 in 100 to
+  be worse. test/team_search.py and test/promised_search.py try 24 of the 240 weeks. Each takes a
+  number, to try more. An ample team may work 2% more hours than the roster with no team.
 - slow/speed.py times a year and twelve generated months, and is run by hand.
