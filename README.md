@@ -37,9 +37,9 @@ It prints this report, in which `…` stands for rows that are left out here:
 
     Shifts: 18. Agent hours: 116 rostered, 104 needed, 1 short.
 
-Cover is the number of agents on the phones, and the predictions are for that cover. Both
-percentages are of all calls, and the wait is the average for those who are answered. The same files
-always give the same roster.
+The predictions are for the cover, which is the agents on the phones. Both percentages are of all
+calls, and the wait is the average for those who are answered. The same files always give the same
+roster.
 
 This command plans the same day for the people in examples/team.json:
 
@@ -60,8 +60,7 @@ Its report has two more tables after the roster:
 To get just one table as CSV, add `--csv roster` or `--csv waits`, or with a team, `--csv people` or
 `--csv hours`. Any short half hours are then listed on standard error. Neither `--csv` nor `--team`
 may be given twice. In a CSV table, a name that begins with `=`, `+`, `-` or `@` gets a `'` before
-it, so that a spreadsheet won't run it. One that's just a number or a phone number, such as `-5`,
-doesn't get one.
+it, so that a spreadsheet won't run it. A plain number, such as `-5`, or a phone number doesn't.
 
 The exit code is 0 if the need is covered, and 1 if a half hour is short, as in both examples. It's
 still 1 if the list of short half hours can't be written to standard error. It's 2 for a mistake in
@@ -256,12 +255,12 @@ it checks, and test/helpers/ has what they share.
 - The model agrees with a simulation, and with a high-precision reference to 9 places, or to one
   part in ten million at the ends of its ranges. A share nearer than that to the target could be
   judged wrongly.
-- Every number of agents is tried on generated lines that would keep up to 200 busy, and on four
-  with 2,000 to 100,000 calls. Other lines get a sample on each side of the need.
+- Every number of agents up to the highest target's need is tried on generated lines that would keep
+  up to 200 busy, and on four with 2,000 to 100,000 calls. Other lines get a sample.
 - On tiny lines, the roster is compared with every possible one. On 100 weeks that one kind of shift
   could just cover, it may miss 1 in 200 of the agent hours needed.
-- Two audits work out all that's printed by other means, for a month, the largest load, 40 generated
-  lines, and 20 teams with and without promises.
+- Two audits check what's printed by other means, for a month, the largest load, 40 generated lines,
+  and 20 teams with and without promises.
 - test/small_lines.py tries 70 of the small days above, alone and in weeks, and allows 1 in 100 to
   be worse. test/team_search.py and test/promised_search.py try 24 of the 240 weeks. Each takes a
   number, to try more. An ample team may work 2% more hours than the roster with no team.
