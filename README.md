@@ -60,7 +60,7 @@ Its report has two more tables after the roster:
 To get just one table as CSV, add `--csv roster` or `--csv waits`, or with a team, `--csv people` or
 `--csv hours`. Any short half hours are then listed on standard error. Neither `--csv` nor `--team`
 may be given twice. In a CSV table, a name that begins with `=`, `+`, `-` or `@` gets a `'` before
-it, so that a spreadsheet won't run it. A plain number, such as `-5`, or a phone number doesn't.
+it, so that a spreadsheet won't run it. A number such as `-5`, or a phone number, gets no `'`.
 
 The exit code is 0 if the need is covered, and 1 if a half hour is short, as in both examples. It's
 still 1 if the list of short half hours can't be written to standard error. It's 2 for a mistake in
